@@ -1,0 +1,67 @@
+// A layout says where a carry goes next. It may have a loop in it, so only a Board can be played.
+import ./grid { Cell, Direction, Grid, Index }
+
+// A bend is a diagonal mirror. A rising one leans like "/", and a falling one like "\".
+pub type Bend = rising | falling
+
+pub table turn(bend: Bend, heading: Direction) -> Direction {
+  :rising  | :left  => :down
+  :rising  | :down  => :left
+  :rising  | :right => :up
+  :rising  | :up    => :right
+  :falling | :left  => :up
+  :falling | :up    => :left
+  :falling | :right => :down
+  :falling | :down  => :right
+}
+
+pub data RowEnd { row: Index, is_left: Bool }
+
+// A pipe takes what overflows at either of its ends to the other.
+pub data Pipe { from: RowEnd, to: RowEnd } where from.row != to.row
+
+// A carry at a cell, and the way that it will go if it has to leave.
+pub data Step { cell: Cell, heading: Direction }
+
+pub data Layout {
+  grid: Grid,
+  bends: Map<Cell, Bend> = Map(),
+  pipes: List<Pipe> = [],
+  // A carry can pass under glass, but nothing can be dropped on it.
+  glass: Set<Cell> = Set(),
+}
+
+pub fn Layout.other_end(self, end: RowEnd) -> RowEnd? {
+  claim if result is some(other) { other.row != end.row }
+
+  pipe = try @pipes.first_where(it => it.from == end or it.to == end)
+  if pipe.from == end { pipe.to } else { pipe.from }
+}
+
+// Where a carry comes in again after it leaves by the grid's edge. Every edge that has no pipe has
+// a drain, and there this returns none.
+pub fn Layout.overflow(self, step: Step) -> Step? {
+  claim if result is some(entry) { @grid.has(entry.cell) and entry.cell.row != step.cell.row }
+
+  if not step.heading.is_horizontal() { return none }
+  end = try @other_end(RowEnd { row: step.cell.row, is_left: step.heading == :left })
+  if end.row >= @grid.height { return none }
+  if end.is_left {
+    return Step { cell: Cell { row: end.row, column: 0 }, heading: :right }
+  }
+
+  Step { cell: Cell { row: end.row, column: @grid.width - 1 }, heading: :left }
+}
+
+// The step after this one, or none if the carry goes down a drain.
+pub fn Layout.next(self, step: Step) -> Step? {
+  claim if result is some(next) { @grid.has(next.cell) }
+
+  if @grid.neighbor(step.cell, step.heading) is some(cell) { return @enter(cell, step.heading) }
+  entry = try @overflow(step)
+  @enter(entry.cell, entry.heading)
+}
+
+fn Layout.enter(self, cell: Cell, heading: Direction) -> Step {
+  Step { cell, heading: if @bends.get(cell) is some(bend) { turn(bend, heading) } else { heading } }
+}
