@@ -53,15 +53,17 @@ pub fn Layout.overflow(self, step: Step) -> Step? {
   Step { cell: Cell { row: end.row, column: @grid.width - 1 }, heading: :left }
 }
 
+// The next cell that a carry comes to, and its heading on the way in.
+pub fn Layout.arrival(self, step: Step) -> Step? {
+  cell = @grid.neighbor(step.cell, step.heading) else return @overflow(step)
+  Step { cell, heading: step.heading }
+}
+
 // The step after this one, or none if the carry goes down a drain.
 pub fn Layout.next(self, step: Step) -> Step? {
   claim if result is some(next) { @grid.has(next.cell) }
 
-  if @grid.neighbor(step.cell, step.heading) is some(cell) { return @enter(cell, step.heading) }
-  entry = try @overflow(step)
-  @enter(entry.cell, entry.heading)
-}
-
-fn Layout.enter(self, cell: Cell, heading: Direction) -> Step {
-  Step { cell, heading: if @bends.get(cell) is some(bend) { turn(bend, heading) } else { heading } }
+  arrival = try @arrival(step)
+  bend = @bends.get(arrival.cell) else return arrival
+  Step { cell: arrival.cell, heading: turn(bend, arrival.heading) }
 }
