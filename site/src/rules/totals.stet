@@ -137,3 +137,14 @@ proof fn ripple_adds(
 
   if places > 0 { ripple_adds(grid, before, after, line, from, to, places - 1) }
 }
+
+// Lighting one cell adds its worth to a line's total.
+pub proof fn lighting_adds(grid: Grid, before: Lights, after: Lights, line: Line, cell: Cell) {
+  require grid.has(cell) and line.has(cell) and not before.has(cell)
+  require every other: Cell { after.has(other) == (before.has(other) or other == cell) }
+
+  spec place = line.place_of(grid, cell)
+  claim total(grid, after, line) == total(grid, before, line) + worth(place)
+
+  ripple_adds(grid, before, after, line, place, place, line.length(grid))
+}
