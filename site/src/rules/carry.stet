@@ -43,7 +43,7 @@ pub fn add_one(board: Board, lit: Lights, drop: Step) -> Carry {
   // One bit went in, so a carry never lights more than one cell.
   claim result.after.size <= lit.size + 1
 
-  var after = lit
+  var after = copy lit
   track = board.track(drop)
   for at, step in track {
     invariant after.size <= lit.size

@@ -1,0 +1,34 @@
+// One attempt at a puzzle.
+import ./carry { Carry, add_one }
+import ./grid { Lights }
+import ./layout { Step }
+import ./puzzle { Puzzle, can_drop_on }
+
+pub type Game {
+  pub readonly puzzle: Puzzle,
+  pub readonly drops: List<Step>,
+  pub readonly lit: Lights,
+}
+
+pub fn Game.new(puzzle: Puzzle) -> Game { Game { puzzle, drops: [], lit: puzzle.start } }
+
+pub fn Game.is_solved(self) -> Bool { @lit.same_as(@puzzle.target) }
+
+// How many of the picture's cells are still dark, and how many others are lit.
+pub fn Game.missing(self) -> Int { @puzzle.target.count(cell => not @lit.has(cell)) }
+pub fn Game.strays(self) -> Int { @lit.count(cell => not @puzzle.target.has(cell)) }
+
+// A drop on glass, or on a finished picture, is refused and costs nothing.
+pub fn Game.drop(edit self, step: Step) -> Carry? {
+  claim (result is none) == (old @is_solved() or not can_drop_on(@puzzle.board, step.cell))
+  claim if result is none { identical(self, old self) } else { @drops == old @drops + [step] }
+  claim if result is not none {
+    identical(@lit, add_one(@puzzle.board, old @lit, step).after)
+  }
+
+  if @is_solved() or not can_drop_on(@puzzle.board, step.cell) { return none }
+  carry = add_one(@puzzle.board, @lit, step)
+  @drops.push(step)
+  @lit = carry.after
+  carry
+}
