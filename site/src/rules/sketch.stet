@@ -1,6 +1,6 @@
 // Boards and pictures are written in the source as rows of characters, with a space between rows.
-import ./grid { Cell, Grid, Index, Lights }
-import ./layout { Layout, Pipe, RowEnd }
+import ./grid { Cell, Direction, Grid, Index, Lights }
+import ./layout { Layout, Pipe, RowEnd, Step }
 
 // In a picture, "#" is a lit cell.
 pub fn lights(sketch: Str) -> Lights { Set.of(marked(sketch, '#')) }
@@ -11,6 +11,14 @@ pub fn layout_of(sketch: Str, pipes: [Pipe] = []) -> Layout {
   for cell in marked(sketch, '/') { drawn.bends[cell] = :rising }
   for cell in marked(sketch, '\\') { drawn.bends[cell] = :falling }
   drawn
+}
+
+// A drop is its row, its column and an arrow, as in "04← 31↑".
+pub fn drops(sketch: Str) -> List<Step> {
+  sketch.words().list().map(word => {
+    heading = Direction.all.first_where(it => word.ends_with(it.arrow)) else panic("no arrow")
+    Step { cell: Cell { row: word[0] - '0', column: word[1] - '0' }, heading }
+  })
 }
 
 pub fn grid_of(sketch: Str) -> Grid {
