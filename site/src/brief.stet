@@ -1,0 +1,27 @@
+import ./rules/game { Game }
+import ./thumbnail { Thumbnail }
+
+// What to draw, and how it's going.
+pub view Brief(game: Game, caption: Str, tip: Str) {
+  puzzle = game.puzzle
+
+  <section class="brief">
+    <header>
+      <p class="eyebrow">{caption}</p>
+      <h1>{puzzle.title}</h1>
+    </header>
+    <p class="tip">{tip}</p>
+    <div class="target">
+      <Thumbnail grid={puzzle.grid()} lit={puzzle.target} label="The picture to draw"/>
+    </div>
+    <dl>
+      <div>
+        <dt class="eyebrow">"Drops"</dt>
+        <dd id="drops" class.over={game.drops.size > puzzle.par()}>
+          <span key={game.drops.size}>"{game.drops.size}"</span>
+        </dd>
+      </div>
+      <div><dt class="eyebrow">"Par"</dt><dd id="par">"{puzzle.par()}"</dd></div>
+    </dl>
+  </section>
+}

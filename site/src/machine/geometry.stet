@@ -1,0 +1,67 @@
+// Where the machine's parts are drawn. The origin is the top left corner of the grid.
+import ../rules/grid { Cell, Direction, Grid }
+import ../rules/layout { Layout, RowEnd, Step }
+import ../rules/totals { Line, lines }
+
+// The distance from one cell to the next.
+pub const pitch = 100
+
+const drain_offset = 6
+const first_lane = 26
+const lane_width = 12
+
+pub data Point { x: Int, y: Int }
+
+pub fn center(cell: Cell) -> Point {
+  Point { x: cell.column * pitch + pitch / 2, y: cell.row * pitch + pitch / 2 }
+}
+
+// The point that's this far past the side of the cell that the step leaves by.
+pub fn beyond(step: Step, distance: Int) -> Point {
+  from = center(step.cell)
+  reach = pitch / 2 + distance
+  Point { x: from.x + step.heading.dx * reach, y: from.y + step.heading.dy * reach }
+}
+
+// The step by which a carry runs off the end of a line.
+pub fn exit_of(grid: Grid, line: Line) -> Step {
+  Step { cell: line.cell_at(grid, line.length(grid) - 1), heading: line.heading }
+}
+
+pub fn exit_at(grid: Grid, end: RowEnd) -> Step {
+  exit_of(grid, Line { heading: if end.is_left { :left } else { :right }, index: end.row })
+}
+
+pub fn drains(layout: Layout) -> List<Point> {
+  exits = Direction.all.flat_map(it => lines(layout.grid, it)).map(it => exit_of(layout.grid, it))
+  exits.filter(exit => layout.next(exit) is none).map(exit => beyond(exit, drain_offset))
+}
+
+// The totals of the rows stand clear of the pipes, each of which has a lane of its own.
+fn total_offset(layout: Layout, heading: Direction) -> Int {
+  if heading.is_horizontal() { 55 + lane_width * layout.pipes.size } else { 44 }
+}
+
+pub fn total_position(layout: Layout, line: Line) -> Point {
+  beyond(exit_of(layout.grid, line), total_offset(layout, line.heading))
+}
+
+pub fn view_box(layout: Layout) -> Text {
+  (side, top) = (total_offset(layout, :left) + 36, total_offset(layout, :up) + 28)
+  "{-side} {-top} {layout.grid.width * pitch + 2 * side} {layout.grid.height * pitch + 2 * top}"
+}
+
+// A pipe to the far side crosses the board in the gap beside the row that it's going to.
+pub fn pipe_route(layout: Layout, index: Int) -> List<Point> {
+  pipe = layout.pipes[index]
+  (from, to) = (exit_at(layout.grid, pipe.from), exit_at(layout.grid, pipe.to))
+  lane = first_lane + lane_width * index
+  (out, back) = (beyond(from, lane), beyond(to, lane))
+  if from.heading == to.heading { return [center(from.cell), out, back, center(to.cell)] }
+
+  gap = back.y + (if out.y > back.y { pitch / 2 } else { -pitch / 2 })
+  y = gap + 4 * index - 2 * (layout.pipes.size - 1)
+  [center(from.cell), out, Point { x: out.x, y }, Point { x: back.x, y }, back, center(to.cell)]
+}
+
+pub fn path_through(points: [Point]) -> Text { "M" + points.map(it => "{it.x} {it.y}").join("L") }

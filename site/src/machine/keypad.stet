@@ -1,0 +1,53 @@
+// An invisible button over each cell.
+import ../rules/grid { Cell, Direction, Lights }
+import ../rules/layout { Layout }
+import ./geometry { pitch }
+
+pub view Keypad(layout: Layout, lit: Lights, target: read Lights?, on.press: Cell) {
+  // Tab stops only at this cell, and the arrow keys move it.
+  var cursor = Cell { row: 0, column: 0 }
+
+  fn hear_key(cell: Cell, event: KeyEvent) {
+    if event.alt or event.ctrl or event.meta { return }
+    if event.key is "Enter" | " " {
+      event.prevent_default()
+      if not event.repeat { on.press(cell) }
+    } else if direction_of(event.key) is some(direction) {
+      event.prevent_default()
+      next = layout.grid.neighbor(cell, direction) else return
+      Window.focus("cell-{next.row}-{next.column}")
+    }
+  }
+
+  for cell in layout.grid.cells() key (cell.row, cell.column) {
+    <rect
+      id="cell-{cell.row}-{cell.column}"
+      class="key"
+      x={cell.column * pitch}
+      y={cell.row * pitch}
+      width={pitch}
+      height={pitch}
+      rx="20"
+      role="button"
+      aria-label={describe(layout, lit, target, cell)}
+      tabindex={if cell == @cursor { 0 } else { -1 }}
+      on.focus={@cursor = cell}
+      on.keydown={hear_key(cell, event)}
+      on.click={on.press(cell)}
+    />
+  }
+}
+
+fn direction_of(key: Str) -> Direction? {
+  Direction.from_name((try key.strip_prefix("Arrow")).lower_ascii())
+}
+
+pub fn name_of(cell: Cell) -> Text { "row {cell.row + 1}, column {cell.column + 1}" }
+
+fn describe(layout: Layout, lit: Lights, target: read Lights?, cell: Cell) -> Text {
+  var words = "{name_of(cell)}: {if lit.has(cell) { "lit" } else { "dark" }}"
+  if target is some(picture) and picture.has(cell) { words += ", in the picture" }
+  if layout.bends.get(cell) is some(bend) { words += ", {bend.name} bend" }
+  if layout.glass.has(cell) { words += ", under glass" }
+  words
+}

@@ -1,0 +1,39 @@
+import test_tabs { css, open_tab, wait }
+import ./helpers { cell, digits, margin, text_of }
+
+with test_tabs
+
+const heart_start = "0110110 1111111 1110111 0111110 0011011 0000111"
+
+test "the first screen shows the board, its totals and the picture" {
+  tab = open_tab("/")
+  expect digits(tab, 7) == heart_start
+  expect margin(tab, "left") == "54 127 119 62 27 7"
+  expect margin(tab, "right") == "54 127 119 62 108 112"
+  expect margin(tab, "up") == "24 60 62 22 61 63 27"
+  expect margin(tab, "down") == "6 15 31 26 47 63 54"
+  expect (text_of(tab, "#drops"), text_of(tab, "#par")) == ("0", "3")
+  expect tab.count(css(".target .on")) == 27 and tab.count(css(".wheel.wanted")) == 27
+  expect tab.count(css(".wheel.stray")) == 5 and tab.count(css(".drain")) == 26
+}
+
+test "a drop adds to the total that its carry runs toward" {
+  tab = open_tab("/")
+  tab.click(cell(5, 6))
+  wait(2s)
+  expect margin(tab, "left") == "54 127 119 62 27 8"
+  tab.click("Carry up")
+  tab.click(cell(2, 0))
+  wait(2s)
+  expect margin(tab, "up") == "32 60 62 23 60 62 26"
+  expect text_of(tab, "#drops") == "2"
+}
+
+test "the arrow keys move between cells and stop at the edge, and Enter drops" {
+  tab = open_tab("/")
+  tab.focus(cell(4, 5))
+  for key in ["right", "right", "down", "enter"] { tab.press(key) }
+  wait(2s)
+  expect margin(tab, "left") == "54 127 119 62 27 8"
+  expect tab.name_of(cell(5, 3)) == "row 6, column 4: lit, in the picture"
+}
