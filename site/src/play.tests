@@ -37,3 +37,30 @@ test "the arrow keys move between cells and stop at the edge, and Enter drops" {
   expect margin(tab, "left") == "54 127 119 62 27 8"
   expect tab.name_of(cell(5, 3)) == "row 6, column 4: lit, in the picture"
 }
+
+test "a carry ripples one cell at a time, and the total follows it" {
+  tab = open_tab("/")
+  tab.click(cell(5, 6))
+  wait(60ms)
+  for (row, total) in [("0000110", 6), ("0000100", 4), ("0000000", 0), ("0001000", 8)] {
+    expect digits(tab, 7).ends_with(row) and margin(tab, "left") == "54 127 119 62 27 {total}"
+    wait(120ms)
+  }
+}
+
+test "drops that are made during a ripple all count" {
+  tab = open_tab("/")
+  for _ in 0..9 { tab.click(cell(5, 6)) }
+  wait(2s)
+  expect margin(tab, "left") == "54 127 119 62 27 16" and text_of(tab, "#drops") == "9"
+}
+
+test "pointing at a cell shows what the drop is worth and where it would land" {
+  tab = open_tab("/")
+  tab.hover(cell(5, 5))
+  expect text_of(tab, ".worth") == "+2" and tab.count(css(".hop")) == 2
+  expect (tab.attribute(css(".ring"), "x"), tab.attribute(css(".ring"), "y")) == ("306", "506")
+  expect digits(tab, 7) == heart_start
+  tab.hover("Carry up")
+  expect tab.count(css(".preview")) == 0
+}

@@ -1,11 +1,12 @@
 // Where the machine's parts are drawn. The origin is the top left corner of the grid.
-import ../rules/grid { Cell, Direction, Grid }
+import ../rules/grid { Cell, Direction, Grid, opposite }
 import ../rules/layout { Layout, RowEnd, Step }
 import ../rules/totals { Line, lines }
 
 // The distance from one cell to the next.
 pub const pitch = 100
 
+const digit_clearance = 24
 const drain_offset = 6
 const first_lane = 26
 const lane_width = 12
@@ -62,6 +63,25 @@ pub fn pipe_route(layout: Layout, index: Int) -> List<Point> {
   gap = back.y + (if out.y > back.y { pitch / 2 } else { -pitch / 2 })
   y = gap + 4 * index - 2 * (layout.pipes.size - 1)
   [center(from.cell), out, Point { x: out.x, y }, Point { x: back.x, y }, back, center(to.cell)]
+}
+
+// The way from a step's cell to the next cell or the drain. It stops short of the cells' digits.
+pub fn hop_route(layout: Layout, step: Step) -> List<Point> {
+  start = beyond(step, -digit_clearance)
+  arrival = layout.arrival(step) else return [start, beyond(step, drain_offset)]
+  end = beyond(Step { ..arrival, heading: opposite(arrival.heading) }, -digit_clearance)
+  [start] + pipe_corners_from(layout, step) + [end]
+}
+
+fn pipe_corners_from(layout: Layout, step: Step) -> List<Point> {
+  for index, pipe in layout.pipes {
+    route = pipe_route(layout, index)
+    corners = route[1..route.size - 1]
+    if step == exit_at(layout.grid, pipe.from) { return corners }
+    if step == exit_at(layout.grid, pipe.to) { return corners.reversed() }
+  }
+
+  []
 }
 
 pub fn path_through(points: [Point]) -> Text { "M" + points.map(it => "{it.x} {it.y}").join("L") }

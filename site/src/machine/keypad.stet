@@ -1,11 +1,21 @@
-// An invisible button over each cell.
+// An invisible button over each cell. `aim` is the cell that the pointer or the keyboard is on.
 import ../rules/grid { Cell, Direction, Lights }
 import ../rules/layout { Layout }
 import ./geometry { pitch }
 
-pub view Keypad(layout: Layout, lit: Lights, target: read Lights?, on.press: Cell) {
+pub view Keypad(
+  layout: Layout,
+  lit: Lights,
+  target: read Lights?,
+  edit aim: Cell?,
+  on.press: Cell,
+) {
   // Tab stops only at this cell, and the arrow keys move it.
   var cursor = Cell { row: 0, column: 0 }
+
+  fn leave(cell: Cell) {
+    if @aim == cell { @aim = none }
+  }
 
   fn hear_key(cell: Cell, event: KeyEvent) {
     if event.alt or event.ctrl or event.meta { return }
@@ -16,6 +26,7 @@ pub view Keypad(layout: Layout, lit: Lights, target: read Lights?, on.press: Cel
       event.prevent_default()
       next = layout.grid.neighbor(cell, direction) else return
       Window.focus("cell-{next.row}-{next.column}")
+      @aim = next
     }
   }
 
@@ -33,6 +44,10 @@ pub view Keypad(layout: Layout, lit: Lights, target: read Lights?, on.press: Cel
       tabindex={if cell == @cursor { 0 } else { -1 }}
       on.focus={@cursor = cell}
       on.keydown={hear_key(cell, event)}
+      on.keyup.tab={@aim = cell}
+      on.blur={leave(cell)}
+      on.pointerenter={@aim = cell}
+      on.pointerleave={leave(cell)}
       on.click={on.press(cell)}
     />
   }

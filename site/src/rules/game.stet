@@ -1,6 +1,6 @@
 // One attempt at a puzzle.
 import ./carry { Carry, add_one }
-import ./grid { Lights }
+import ./grid { Cell, Lights }
 import ./layout { Step }
 import ./puzzle { Puzzle, can_drop_on }
 
@@ -18,6 +18,10 @@ pub fn Game.is_solved(self) -> Bool { @lit.same_as(@puzzle.target) }
 pub fn Game.missing(self) -> Int { @puzzle.target.count(cell => not @lit.has(cell)) }
 pub fn Game.strays(self) -> Int { @lit.count(cell => not @puzzle.target.has(cell)) }
 
+pub fn Game.allows(self, cell: Cell) -> Bool {
+  can_drop_on(@puzzle.board, cell) and not @is_solved()
+}
+
 // A drop on glass, or on a finished picture, is refused and costs nothing.
 pub fn Game.drop(edit self, step: Step) -> Carry? {
   claim (result is none) == (old @is_solved() or not can_drop_on(@puzzle.board, step.cell))
@@ -26,7 +30,7 @@ pub fn Game.drop(edit self, step: Step) -> Carry? {
     identical(@lit, add_one(@puzzle.board, old @lit, step).after)
   }
 
-  if @is_solved() or not can_drop_on(@puzzle.board, step.cell) { return none }
+  if not @allows(step.cell) { return none }
   carry = add_one(@puzzle.board, @lit, step)
   @drops.push(step)
   @lit = carry.after

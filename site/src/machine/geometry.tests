@@ -1,0 +1,22 @@
+import ../rules/helpers { step_at }
+import ../rules/layout { Pipe }
+import ../rules/sketch { layout_of, left_of, right_of }
+
+fn two_rows() -> Layout {
+  layout_of(".. ..", pipes: [Pipe { from: left_of(1), to: right_of(0) }])
+}
+
+test "a drain is marked at each end of each line, unless a pipe is there" {
+  expect path_through(drains(two_rows())) == "M-6 50L50 -6L150 -6L50 206L150 206L206 150"
+}
+
+test "a carry is drawn along its pipe, whichever way it goes" {
+  expect path_through(hop_route(two_rows(), step_at(1, 0, :left)))
+    == "M24 150L-26 150L-26 100L226 100L226 50L176 50"
+  expect path_through(hop_route(two_rows(), step_at(0, 1, :right)))
+    == "M176 50L226 50L226 100L-26 100L-26 150L24 150"
+}
+
+test "a carry that drains is drawn as far as its drain" {
+  expect path_through(hop_route(two_rows(), step_at(0, 0, :left))) == "M24 50L-6 50"
+}

@@ -1,0 +1,35 @@
+// Shows a carry one cell at a time. The game has already moved on, so nobody has to wait for this.
+import ./rules/carry { Carry }
+import ./rules/grid { Grid, Lights }
+
+const hop_time = 120ms
+const overflow_time = 340ms
+const afterglow = 450ms
+
+pub helper ripple(grid: Grid) {
+  // The part of the carry that has been shown so far.
+  pub var shown: Carry? = none
+
+  pub action play(before: Lights, carry: Carry) {
+    restart if running
+
+    var so_far = Carry { cleared: [], landing: none, after: before }
+    for step in carry.cleared {
+      so_far.cleared.push(step)
+      so_far.after.swap_remove(step.cell)
+      @shown = so_far
+      await sleep(
+        if grid.neighbor(step.cell, step.heading) is none { overflow_time } else { hop_time }
+      )
+    }
+
+    @shown = carry
+    await sleep(afterglow)
+    @shown = none
+  }
+
+  pub fn cut_short() {
+    play.stop()
+    @shown = none
+  }
+}
