@@ -46,6 +46,7 @@ pub view Play(puzzle: Puzzle, caption: Str, tip: Str) {
           lit={@game.lit}
           target={puzzle.target}
           aim={edit @aim}
+          heading={edit @heading}
           on.press={drop_on(value)}
         />
       </Machine>

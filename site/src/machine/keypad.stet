@@ -1,6 +1,7 @@
 // An invisible button over each cell. `aim` is the cell that the pointer or the keyboard is on.
 import ../rules/grid { Cell, Direction, Lights }
 import ../rules/layout { Layout }
+import ./flick { Flick }
 import ./geometry { pitch }
 
 pub view Keypad(
@@ -8,10 +9,40 @@ pub view Keypad(
   lit: Lights,
   target: read Lights?,
   edit aim: Cell?,
+  edit heading: Direction,
   on.press: Cell,
 ) {
   // Tab stops only at this cell, and the arrow keys move it.
   var cursor = Cell { row: 0, column: 0 }
+  var held: Flick? = none
+
+  fn hold(cell: Cell, event: PointerEvent) {
+    // On a Mac, a click with Ctrl opens a menu.
+    if event.button != 0 or event.ctrl { return }
+    @held = Flick { pointer: event.id, cell, x: event.client_x, y: event.client_y }
+    @aim = cell
+  }
+
+  fn pull(event: PointerEvent) {
+    var flick = @held else return
+    if flick.pointer != event.id { return }
+    flick.move_to(event.client_x, event.client_y, event.width)
+    if flick.stage is :pulled(direction) { @heading = direction }
+    @aim = if flick.stage == :called_off { none } else { flick.cell }
+    @held = flick
+  }
+
+  fn let_go(event: PointerEvent) {
+    flick = @held else return
+    if flick.pointer != event.id { return }
+    @held = none
+    if flick.stage != :called_off { on.press(flick.cell) }
+  }
+
+  fn call_off() {
+    @held = none
+    @aim = none
+  }
 
   fn leave(cell: Cell) {
     if @aim == cell { @aim = none }
@@ -22,6 +53,8 @@ pub view Keypad(
     if event.key is "Enter" | " " {
       event.prevent_default()
       if not event.repeat { on.press(cell) }
+    } else if event.key == "Escape" {
+      call_off()
     } else if direction_of(event.key) is some(direction) {
       event.prevent_default()
       next = layout.grid.neighbor(cell, direction) else return
@@ -48,7 +81,12 @@ pub view Keypad(
       on.blur={leave(cell)}
       on.pointerenter={@aim = cell}
       on.pointerleave={leave(cell)}
-      on.click={on.press(cell)}
+      on.pointerdown={hold(cell, event)}
+      on.pointermove={pull(event)}
+      on.pointerup={let_go(event)}
+      on.pointercancel={call_off()}
+      // A screen reader may send a click with no pointer.
+      on.click={if event.click_count == 0 { on.press(cell) }}
     />
   }
 }

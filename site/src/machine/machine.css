@@ -7,6 +7,7 @@
   border-radius: 1.25rem;
   background: linear-gradient(#1a2d30, var(--case));
   box-shadow: inset 0 1px #ffffff14, 0 1.25rem 2.5rem #0006;
+  touch-action: pinch-zoom;
   user-select: none;
   -webkit-user-select: none;
 }

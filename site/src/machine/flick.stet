@@ -1,0 +1,27 @@
+// A press on a cell, which turns into a flick if it's pulled far enough to one side.
+import ../rules/grid { Cell, Direction }
+
+// How far a press has to move to be a flick, as a share of a cell's width.
+const flick_distance = 0.4
+
+pub data Flick { pointer: Int, cell: Cell, x: F64, y: F64, stage: Stage = :pressed }
+
+// Pulling away and then back to the start calls the drop off.
+pub type Stage = pressed | pulled(Direction) | called_off
+
+pub fn Flick.move_to(edit self, x: F64, y: F64, cell_width: F64) {
+  (dx, dy) = (x - @x, y - @y)
+  if max(dx.abs(), dy.abs()) > flick_distance * cell_width {
+    @stage = :pulled(nearest_direction(dx, dy))
+  } else if @stage != :pressed {
+    @stage = :called_off
+  }
+}
+
+fn nearest_direction(dx: F64, dy: F64) -> Direction {
+  if dx.abs() > dy.abs() {
+    return if dx < 0.0 { :left } else { :right }
+  }
+
+  if dy < 0.0 { :up } else { :down }
+}

@@ -1,0 +1,55 @@
+import test_tabs { css, open_blank_tab, open_tab, wait, BrowserTab }
+import ../helpers { cell, margin, text_of }
+
+with test_tabs
+
+const machine = css(".machine")
+
+fn open_on_phone() -> BrowserTab {
+  tab = open_blank_tab()
+  tab.add_touch_screen()
+  tab.resize(390, 800)
+  tab.visit("/")
+  tab
+}
+
+test "dragging from a cell drops there once, in the direction of the drag" {
+  tab = open_tab("/")
+  tab.point_at(machine, 450.0, 550.0)
+  tab.pointer_down()
+  tab.point_at(machine, 620.0, 530.0)
+  expect tab.count(css(".hop")) == 3
+  tab.pointer_up()
+  wait(2s)
+  expect margin(tab, "right") == "54 127 119 62 108 0" and text_of(tab, "#drops") == "1"
+}
+
+test "a drag is called off by going back to its start, or by Escape" {
+  tab = open_tab("/")
+  tab.point_at(machine, 450.0, 550.0)
+  tab.pointer_down()
+  tab.point_at(machine, 620.0, 550.0)
+  if each(true, false) { tab.point_at(machine, 455.0, 550.0) } else { tab.press("escape") }
+  expect tab.count(css(".preview")) == 0
+  tab.pointer_up()
+  expect text_of(tab, "#drops") == "0"
+}
+
+test "a right click drops nothing" {
+  tab = open_tab("/")
+  tab.right_click(cell(0, 0))
+  expect text_of(tab, "#drops") == "0"
+}
+
+test "a finger can tap or flick, and an interrupted touch drops nothing" {
+  tab = open_on_phone()
+  tab.tap(cell(2, 3))
+  tab.finger_down(machine, 650.0, 450.0)
+  tab.finger_move(machine, 650.0, 580.0)
+  tab.finger_up()
+  tab.finger_down(machine, 50.0, 50.0)
+  tab.cancel_touch()
+  wait(2s)
+  expect margin(tab, "left") == "54 127 127 62 26 6" and text_of(tab, "#drops") == "2"
+  expect tab.count(css(".preview")) == 0
+}
