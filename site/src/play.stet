@@ -9,6 +9,8 @@ import ./rules/game { Game }
 import ./rules/grid { Cell, Direction }
 import ./rules/layout { Step }
 import ./rules/puzzle { Puzzle }
+import ./rules/sums { sums_of }
+import ./tape { Tape }
 import ./brief { Brief }
 
 pub view Play(puzzle: Puzzle, caption: Str, tip: Str) {
@@ -23,6 +25,12 @@ pub view Play(puzzle: Puzzle, caption: Str, tip: Str) {
     Step { cell, heading: @heading }
   } else {
     none
+  }
+
+  live sums = if @aimed is some(drop) {
+    sums_of(puzzle.board, @game.lit, drop)
+  } else {
+    @game.last_sums()
   }
 
   fn drop_on(cell: Cell) {
@@ -52,5 +60,6 @@ pub view Play(puzzle: Puzzle, caption: Str, tip: Str) {
       </Machine>
       <div class="controls"><Compass heading={edit @heading}/></div>
     </section>
+    <section><Tape grid={layout.grid} sums={@sums} is_preview={@aimed is not none}/></section>
   </main>
 }

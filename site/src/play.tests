@@ -64,3 +64,16 @@ test "pointing at a cell shows what the drop is worth and where it would land" {
   tab.hover("Carry up")
   expect tab.count(css(".preview")) == 0
 }
+
+test "the tape writes out the drop that's aimed, or else the last one" {
+  tab = open_tab("/")
+  tab.click(cell(4, 5))
+  wait(2s)
+  tab.hover(cell(1, 4))
+  expect text_of(tab, ".tape h2, .tape h3") == "If you drop here | Row 2 ←"
+  expect text_of(tab, ".figure") == "1111111 127 | + 0000100 4 | = 0000011 3"
+  expect text_of(tab, ".remark") == "carry 128 down the drain"
+  tab.hover("Carry up")
+  expect text_of(tab, ".tape h2, .tape h3") == "Your last drop | Row 5 ←"
+  expect text_of(tab, ".sum p") == "0011011 27 | + 0000010 2 | = 0011101 29"
+}

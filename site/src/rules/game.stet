@@ -2,7 +2,8 @@
 import ./carry { Carry, add_one }
 import ./grid { Cell, Lights }
 import ./layout { Step }
-import ./puzzle { Puzzle, can_drop_on }
+import ./puzzle { Puzzle, can_drop_on, replay }
+import ./sums { Sum, sums_of }
 
 pub type Game {
   pub readonly puzzle: Puzzle,
@@ -35,4 +36,14 @@ pub fn Game.drop(edit self, step: Step) -> Carry? {
   @drops.push(step)
   @lit = carry.after
   carry
+}
+
+// The board as it was after the first few drops.
+pub fn Game.lit_after(self, drops: Size) -> Lights {
+  replay(@puzzle.board, @puzzle.start, @drops[..drops]) else panic("a refused drop was recorded")
+}
+
+pub fn Game.last_sums(self) -> List<Sum> {
+  last = @drops.last() else return []
+  sums_of(@puzzle.board, @lit_after(@drops.size - 1), last)
 }

@@ -1,0 +1,53 @@
+// The adding machine's paper tape, which writes a drop out as arithmetic.
+import ./rules/grid { Grid }
+import ./rules/sums { Sum }
+import ./rules/totals { Line }
+
+pub view Tape(grid: Grid, sums: [Sum], is_preview: Bool) {
+  <div class="tape">
+    if sums.is_empty() {
+      <h2>"The tape"</h2>
+      <p>"Point at a cell or hold it, and its sum is printed here."</p>
+    } else {
+      <h2>
+        if is_preview { "If you drop here" } else { "Your last drop" }
+      </h2>
+    }
+    for i, sum in sums key i {
+      <div class="sum">
+        <h3>{name_of(sum.line)}</h3>
+        if i == 0 {
+          places = sum.line.length(grid)
+          <Figure sign="" amount={sum.before} places={places}/>
+          <Figure sign="+" amount={sum.added} places={places}/>
+          <Figure sign="=" amount={sum.after} places={places}/>
+        } else {
+          <p>"{sum.before} + {sum.added} = {sum.after}"</p>
+        }
+        if remark_on(sum) is some(remark) { <p class="remark">{remark}</p> }
+      </div>
+    }
+  </div>
+}
+
+view Figure(sign: Str, amount: Int, places: Int) {
+  <p class="figure" class.answer={sign == "="}>
+    <span>"{sign} "</span>
+    <span>"{amount.to_radix(2).pad_start(places, fill: '0')} "</span>
+    <span>"{amount}"</span>
+  </p>
+}
+
+fn name_of(line: Line) -> Text {
+  kind = if line.heading.is_horizontal() { "Row" } else { "Column" }
+  "{kind} {line.index + 1} {line.heading.arrow}"
+}
+
+fn remark_on(sum: Sum) -> Text? {
+  match sum.ending {
+    :landed => none
+    :bend => "carry {sum.carried} round the bend"
+    :pipe => "carry {sum.carried} into the pipe"
+    :drain => "carry {sum.carried} down the drain"
+  }
+}
