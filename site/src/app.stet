@@ -7,7 +7,5 @@ const config = site.Config { base: "./" }
 view Page() {
   level = levels.all[0]
 
-  <div class="page dark">
-    <Play puzzle={level.puzzle()} caption={level.chapter.title} tip={level.tip}/>
-  </div>
+  <Play puzzle={level.puzzle()} caption={level.chapter.title} tip={level.tip}/>
 }

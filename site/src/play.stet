@@ -1,4 +1,9 @@
 // The screen on which a puzzle is played.
+import icons { Icon }
+import extra/undo
+import widgets/shortcuts
+import ./commands { Action, commands }
+import ./frame { Frame }
 import ./machine/keypad { Keypad }
 import ./machine/machine { Machine }
 import ./compass { Compass }
@@ -11,10 +16,13 @@ import ./rules/layout { Step }
 import ./rules/puzzle { Puzzle }
 import ./rules/sums { sums_of }
 import ./tape { Tape }
+import ./tool_button { ToolButton }
 import ./brief { Brief }
 
 pub view Play(puzzle: Puzzle, caption: Str, tip: Str) {
   var game = Game(puzzle)
+  var history = undo.History<Game>.new()
+  var listener = shortcuts.Listener()
   var heading = Direction.left
   var aim: Cell? = none
   live rolling = ripple(puzzle.grid())
@@ -34,32 +42,58 @@ pub view Play(puzzle: Puzzle, caption: Str, tip: Str) {
   }
 
   fn drop_on(cell: Cell) {
-    before = @game.lit
+    before = @game
     carry = @game.drop(Step { cell, heading: @heading }) else return
-    @rolling.play(before, carry)
+    @rolling.play(before.lit, carry)
+    @history.record(before)
+  }
+
+  fn run(chosen: Action) {
+    if chosen is :undo | :redo | :restart { @rolling.cut_short() }
+    match chosen {
+      :turn(direction) => @heading = direction
+      :undo => @history.undo(edit @game)
+      :redo => @history.redo(edit @game)
+      :restart => @history.change(edit @game, it => it.go_back_to(0))
+    }
   }
 
   layout = puzzle.board.layout
 
-  <main class="bench">
-    <Brief game={@game} caption={caption} tip={tip}/>
-    <section>
-      <Machine layout={layout} lit={@lit} target={puzzle.target} heading={@heading}>
-        if @aimed is some(drop) {
-          <Preview layout={layout} drop={drop} carry={add_one(puzzle.board, @game.lit, drop)}/>
-        }
-        if @rolling.shown is some(carry) { <Sparks layout={layout} carry={carry}/> }
-        <Keypad
-          layout={layout}
-          lit={@game.lit}
-          target={puzzle.target}
-          aim={edit @aim}
-          heading={edit @heading}
-          on.press={drop_on(value)}
-        />
-      </Machine>
-      <div class="controls"><Compass heading={edit @heading}/></div>
-    </section>
-    <section><Tape grid={layout.grid} sums={@sums} is_preview={@aimed is not none}/></section>
-  </main>
+  <Frame on.keydown={if @listener.press(event, commands) is some(id) { run(id) }}>
+    <main class="bench">
+      <Brief game={@game} caption={caption} tip={tip}/>
+      <section>
+        <Machine layout={layout} lit={@lit} target={puzzle.target} heading={@heading}>
+          if @aimed is some(drop) {
+            <Preview layout={layout} drop={drop} carry={add_one(puzzle.board, @game.lit, drop)}/>
+          }
+          if @rolling.shown is some(carry) { <Sparks layout={layout} carry={carry}/> }
+          <Keypad
+            layout={layout}
+            lit={@game.lit}
+            target={puzzle.target}
+            aim={edit @aim}
+            heading={edit @heading}
+            on.press={drop_on(value)}
+          />
+        </Machine>
+        <div class="controls">
+          <Compass heading={edit @heading}/>
+          <div class="row">
+            <ToolButton label="Undo" disabled={not @history.can_undo()} on.click={run(:undo)}>
+              <Icon name={icons.undo_2}/>
+            </ToolButton>
+            <ToolButton label="Redo" disabled={not @history.can_redo()} on.click={run(:redo)}>
+              <Icon name={icons.redo_2}/>
+            </ToolButton>
+            <ToolButton label="Restart" disabled={@game.drops.is_empty()} on.click={run(:restart)}>
+              <Icon name={icons.rotate_ccw}/>
+            </ToolButton>
+          </div>
+        </div>
+      </section>
+      <section><Tape grid={layout.grid} sums={@sums} is_preview={@aimed is not none}/></section>
+    </main>
+  </Frame>
 }

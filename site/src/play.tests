@@ -77,3 +77,29 @@ test "the tape writes out the drop that's aimed, or else the last one" {
   expect text_of(tab, ".tape h2, .tape h3") == "Your last drop | Row 5 ←"
   expect text_of(tab, ".sum p") == "0011011 27 | + 0000010 2 | = 0011101 29"
 }
+
+test "Undo takes back a drop in mid-ripple, or a restart, and Redo makes it again" {
+  tab = open_tab("/")
+  expect tab.is_disabled("Undo") and tab.is_disabled("Redo") and tab.is_disabled("Restart")
+  tab.click(cell(1, 6))
+  wait(200ms)
+  tab.click("Undo")
+  expect digits(tab, 7) == heart_start
+  wait(2s)
+  expect digits(tab, 7) == heart_start and text_of(tab, "#drops") == "0"
+  tab.click("Redo")
+  tab.click("Restart")
+  expect digits(tab, 7) == heart_start
+  tab.click("Undo")
+  expect margin(tab, "left") == "54 0 119 62 27 7" and text_of(tab, "#drops") == "1"
+}
+
+test "the shortcuts work before anything has the focus" {
+  tab = open_tab("/")
+  tab.press("d")
+  tab.click(cell(5, 4))
+  wait(2s)
+  expect margin(tab, "right") == "54 127 119 62 108 0"
+  tab.press("z")
+  expect digits(tab, 7) == heart_start
+}

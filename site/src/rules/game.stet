@@ -43,6 +43,11 @@ pub fn Game.lit_after(self, drops: Size) -> Lights {
   replay(@puzzle.board, @puzzle.start, @drops[..drops]) else panic("a refused drop was recorded")
 }
 
+pub fn Game.go_back_to(edit self, drops: Size) {
+  @lit = @lit_after(drops)
+  @drops.truncate(drops)
+}
+
 pub fn Game.last_sums(self) -> List<Sum> {
   last = @drops.last() else return []
   sums_of(@puzzle.board, @lit_after(@drops.size - 1), last)

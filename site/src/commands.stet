@@ -1,0 +1,15 @@
+// The keyboard's shortcuts.
+import widgets/shortcuts { Command }
+import ./rules/grid { Direction }
+
+pub type Action = turn(Direction) | undo | redo | restart
+
+pub const commands: List<Command<Action>> = [
+  Command { id: :turn(:left), label: "Carry left", keys: "a" },
+  Command { id: :turn(:up), label: "Carry up", keys: "w" },
+  Command { id: :turn(:down), label: "Carry down", keys: "s" },
+  Command { id: :turn(:right), label: "Carry right", keys: "d" },
+  Command { id: :undo, label: "Undo", keys: "z" },
+  Command { id: :redo, label: "Redo", keys: "y" },
+  Command { id: :restart, label: "Restart", keys: "r" },
+]

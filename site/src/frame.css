@@ -1,0 +1,32 @@
+header {
+  display: flex;
+  align-items: center;
+  justify-content: space-between;
+  max-width: 84rem;
+  margin: 0 auto;
+  padding: 0.75rem 1.5rem;
+}
+
+.name {
+  display: flex;
+  align-items: center;
+  gap: 0.6rem;
+  color: var(--ink);
+  font: 700 1.2rem var(--font-heading);
+  text-decoration: none;
+  white-space: nowrap;
+}
+
+.logo {
+  width: 1.9rem;
+  border-radius: 0.45rem;
+  color: #33230a;
+  background: var(--gold);
+  font: 700 1.1rem/1.9rem var(--digits);
+  text-align: center;
+}
+
+@media (max-width: 740px) {
+  header { padding: 0.6rem 0.5rem 0.6rem 1rem }
+  .name { font-size: 0.95rem }
+}
