@@ -26,6 +26,8 @@ header {
   text-align: center;
 }
 
+nav { display: flex }
+
 @media (max-width: 740px) {
   header { padding: 0.6rem 0.5rem 0.6rem 1rem }
   .name { font-size: 0.95rem }

@@ -1,4 +1,5 @@
-import test_tabs { BrowserTab, css }
+import test_tabs { BrowserTab, css, wait }
+import ./rules/sketch
 
 pub fn cell(row: Int, column: Int) -> Text { css("#cell-{row}-{column}") }
 
@@ -12,3 +13,13 @@ pub fn margin(tab: BrowserTab, side: Str) -> Text {
 }
 
 pub fn text_of(tab: BrowserTab, selector: Str) -> Text { tab.texts(css(selector)).join(" | ") }
+
+// Makes drops that are written as in a level's solution, and waits for the last ripple.
+pub fn make_drops(tab: BrowserTab, drops: Str) {
+  for drop in sketch.drops(drops) {
+    tab.click("Carry {drop.heading.name}")
+    tab.click(cell(drop.cell.row, drop.cell.column))
+  }
+
+  wait(5s)
+}

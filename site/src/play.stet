@@ -3,6 +3,7 @@ import icons { Icon }
 import extra/undo
 import widgets/shortcuts
 import ./commands { Action, commands }
+import ./finish { Finish, verdict }
 import ./frame { Frame }
 import ./machine/keypad { Keypad }
 import ./machine/machine { Machine }
@@ -19,7 +20,8 @@ import ./tape { Tape }
 import ./tool_button { ToolButton }
 import ./brief { Brief }
 
-pub view Play(puzzle: Puzzle, caption: Str, tip: Str) {
+// The children are shown once the puzzle is solved, and lead on from it.
+pub view Play(puzzle: Puzzle, caption: Str, tip: Str, on.solve: Size, children: view()) {
   var game = Game(puzzle)
   var history = undo.History<Game>.new()
   var listener = shortcuts.Listener()
@@ -27,6 +29,7 @@ pub view Play(puzzle: Puzzle, caption: Str, tip: Str) {
   var aim: Cell? = none
   live rolling = ripple(puzzle.grid())
   live lit = @rolling.shown?.after else @game.lit
+  live is_finished = @game.is_solved() and @rolling.shown is none
 
   // The drop that a press would make now.
   live aimed: Step? = if @aim is some(cell) and @rolling.shown is none and @game.allows(cell) {
@@ -46,6 +49,7 @@ pub view Play(puzzle: Puzzle, caption: Str, tip: Str) {
     carry = @game.drop(Step { cell, heading: @heading }) else return
     @rolling.play(before.lit, carry)
     @history.record(before)
+    if @game.is_solved() { on.solve(@game.drops.size) }
   }
 
   fn run(chosen: Action) {
@@ -60,8 +64,11 @@ pub view Play(puzzle: Puzzle, caption: Str, tip: Str) {
 
   layout = puzzle.board.layout
 
-  <Frame on.keydown={if @listener.press(event, commands) is some(id) { run(id) }}>
-    <main class="bench">
+  <Frame
+    title={puzzle.title}
+    on.keydown={if @listener.press(event, commands) is some(id) { run(id) }}
+  >
+    <main class="bench" class.solved={@is_finished}>
       <Brief game={@game} caption={caption} tip={tip}/>
       <section>
         <Machine layout={layout} lit={@lit} target={puzzle.target} heading={@heading}>
@@ -78,22 +85,39 @@ pub view Play(puzzle: Puzzle, caption: Str, tip: Str) {
             on.press={drop_on(value)}
           />
         </Machine>
-        <div class="controls">
-          <Compass heading={edit @heading}/>
-          <div class="row">
-            <ToolButton label="Undo" disabled={not @history.can_undo()} on.click={run(:undo)}>
-              <Icon name={icons.undo_2}/>
-            </ToolButton>
-            <ToolButton label="Redo" disabled={not @history.can_redo()} on.click={run(:redo)}>
-              <Icon name={icons.redo_2}/>
-            </ToolButton>
-            <ToolButton label="Restart" disabled={@game.drops.is_empty()} on.click={run(:restart)}>
-              <Icon name={icons.rotate_ccw}/>
-            </ToolButton>
+        <p class="sr-only" role="status">{report(@game)}</p>
+        if @is_finished {
+          <Finish drops={@game.drops.size} par={puzzle.par()} on.retry={run(:restart)}>
+            children()
+          </Finish>
+        } else {
+          <div class="controls">
+            <Compass heading={edit @heading}/>
+            <div class="row">
+              <ToolButton label="Undo" disabled={not @history.can_undo()} on.click={run(:undo)}>
+                <Icon name={icons.undo_2}/>
+              </ToolButton>
+              <ToolButton label="Redo" disabled={not @history.can_redo()} on.click={run(:redo)}>
+                <Icon name={icons.redo_2}/>
+              </ToolButton>
+              <ToolButton
+                label="Restart"
+                disabled={@game.drops.is_empty()}
+                on.click={run(:restart)}
+              >
+                <Icon name={icons.rotate_ccw}/>
+              </ToolButton>
+            </div>
           </div>
-        </div>
+        }
       </section>
       <section><Tape grid={layout.grid} sums={@sums} is_preview={@aimed is not none}/></section>
     </main>
   </Frame>
+}
+
+// What a screen reader says after each drop.
+fn report(game: Game) -> Text {
+  if game.is_solved() { return verdict(game.drops.size, game.puzzle.par()) }
+  "{game.missing()} to light, {game.strays()} to clear."
 }

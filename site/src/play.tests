@@ -1,5 +1,5 @@
 import test_tabs { css, open_tab, wait }
-import ./helpers { cell, digits, margin, text_of }
+import ./helpers { cell, digits, make_drops, margin, text_of }
 
 with test_tabs
 
@@ -102,4 +102,29 @@ test "the shortcuts work before anything has the focus" {
   expect margin(tab, "right") == "54 127 119 62 108 0"
   tab.press("z")
   expect digits(tab, 7) == heart_start
+}
+
+test "the tape has a sum for each run of a carry that goes through pipes" {
+  tab = open_tab("/?puzzle=dice")
+  make_drops(tab, "21←")
+  tab.hover("Undo")
+  expect digits(tab, 3) == "001 000 001"
+  expect text_of(tab, ".sum h3") == "Row 3 ← | Row 2 ← | Row 1 ←"
+  expect tab.texts(css(".sum p")) == [
+    "111 7",
+    "+ 010 2",
+    "= 001 1",
+    "carry 8 into the pipe",
+    "7 + 1 = 0",
+    "carry 8 into the pipe",
+    "0 + 1 = 1",
+  ]
+}
+
+test "bends are drawn the way that they turn a carry" {
+  tab = open_tab("/?puzzle=tick")
+  expect tab.attribute(css(`[transform="translate(150 150)"] .bend`), "d") == "M-30 30L30 -30"
+  expect tab.attribute(css(`[transform="translate(350 150)"] .bend`), "d") == "M-30 -30L30 30"
+  make_drops(tab, "21↑")
+  expect digits(tab, 6) == "000000 000001 000011 100101 010111"
 }

@@ -23,4 +23,8 @@
 .glass { fill: #bfefff26; stroke: #bfefffb0; stroke-width: 2 }
 .glint { stroke: #ffffffb8; stroke-width: 3; stroke-linecap: round }
 
+:global(.solved) .wheel.lit { animation: cheer 0.7s ease-in-out }
+:global(.solved) .wheel:not(.lit) { opacity: 0.35; transition: opacity 0.8s }
+
+@keyframes cheer { 40% { translate: 0 -16px; filter: brightness(1.35) } }
 @keyframes roll { from { transform: translateY(78px) } }

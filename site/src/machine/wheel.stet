@@ -11,6 +11,7 @@ pub view Wheel(layout: Layout, cell: Cell, is_lit: Bool, is_wanted: Bool?) {
     class.lit={is_lit}
     class.wanted={is_wanted == true}
     class.stray={is_lit and is_wanted == false}
+    style.animation-delay="{60 * (cell.row + cell.column)}ms"
     transform="translate({at.x} {at.y})"
   >
     <rect class="face" x="-39" y="-39" width="78" height="78" rx="14"/>

@@ -29,6 +29,8 @@ pub fn Level.puzzle(self) -> Puzzle {
   made else panic("a level's solution isn't allowed")
 }
 
+pub fn Level.par(self) -> Size { sketch.drops(@solution).size }
+
 pub const all: List<Level> = [
   Level {
     picture: :heart,

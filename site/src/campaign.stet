@@ -1,0 +1,29 @@
+// The screens for the levels, which are played in order.
+import ./gallery { Gallery }
+import ./play { Play }
+import ./progress
+import ./rules/levels
+
+pub view LevelScreen(index: Int) {
+  level = levels.all[index]
+
+  <Play
+    puzzle={level.puzzle()}
+    caption="{index + 1} of {levels.all.size} · {level.chapter.title}"
+    tip={level.tip}
+    on.solve={progress.record(level, value)}
+  >
+    if levels.all.get(index + 1) is some(next) {
+      <a class="button primary" href="?puzzle={next.picture.name}" autofocus>"Next puzzle"</a>
+    } else {
+      <a class="button primary" href="?gallery" autofocus>"See your pictures"</a>
+    }
+  </Play>
+}
+
+pub view Resume() {
+  // This is chosen once, so that a puzzle doesn't vanish at the moment that it's solved.
+  var index = progress.first_unsolved()
+
+  if @index is some(index) { <LevelScreen index={index}/> } else { <Gallery/> }
+}

@@ -1,0 +1,55 @@
+import test_tabs { css, open_tab }
+import ./helpers { make_drops, text_of }
+
+with test_tabs
+
+test "every level can be played to par, from the first to the last" {
+  set_time_limit(120s)
+  tab = open_tab("/")
+  for level in levels.all {
+    expect text_of(tab, "h1") == level.picture.title and text_of(tab, "#drops") == "0"
+    make_drops(tab, level.solution)
+    expect text_of(tab, "#verdict") == "Drawn in {level.par()} drops, right on par!"
+    tab.click(css(".finish a"))
+  }
+
+  expect text_of(tab, "#tally") == "20 of 20 drawn, 60 of 60 stars"
+}
+
+test "the best score is kept through a worse game and a reload" {
+  tab = open_tab("/")
+  make_drops(tab, "00← 00← 23← 46← 56←")
+  expect text_of(tab, "#verdict") == "Drawn in 5 drops, 2 over par."
+  expect tab.count(css(".finish .earned")) == 2
+  tab.click("Play again")
+  make_drops(tab, "00← 00← 00← 00← 23← 46← 56←")
+  expect tab.count(css(".finish .earned")) == 1
+  tab.reload()
+  expect text_of(tab, "h1") == "Gem"
+  tab.click("Puzzles")
+  expect text_of(tab, "#tally") == "1 of 20 drawn, 2 of 60 stars"
+  expect text_of(tab, ".drawn strong") == "Heart"
+}
+
+test "a finished picture takes no more drops" {
+  tab = open_tab("/")
+  make_drops(tab, "23← 46← 56← 00←")
+  expect text_of(tab, "#drops") == "3" and tab.is_focused("Next puzzle")
+}
+
+test "two tabs keep each other's scores" {
+  (first, second) = (open_tab("/"), open_tab("/?puzzle=tick"))
+  make_drops(first, "23← 46←")
+  make_drops(second, "21↑ 25↓")
+  make_drops(first, "56←")
+  second.click("Puzzles")
+  expect text_of(second, ".drawn strong") == "Heart | Tick"
+}
+
+test "a wrong address is explained, and unreadable scores count as none" {
+  tab = open_tab("/?puzzle=unicorn")
+  tab.store(:local, "carry-the-one.scores", "nonsense")
+  expect tab.is_visible("There's no puzzle by that name.")
+  tab.click("Choose a puzzle")
+  expect text_of(tab, "#tally") == "0 of 20 drawn, 0 of 60 stars"
+}

@@ -1,0 +1,54 @@
+// Every level, as its scrambled start until it has been drawn.
+import ./frame { Frame }
+import ./progress
+import ./rules/levels { Chapter, Level }
+import ./rules/puzzle { stars_for }
+import ./rules/sketch
+import ./stars { StarRow }
+import ./thumbnail { Thumbnail }
+
+pub view Gallery() {
+  drawn = levels.all.count(level => progress.best_for(level) is not none)
+  earned = levels.all.sum(level => stars_of(level))
+
+  <Frame title="Puzzles">
+    <main class="gallery">
+      <header>
+        <h1>"Puzzles"</h1>
+        <p id="tally">
+          "{drawn} of {levels.all.size} drawn, {earned} of {3 * levels.all.size} stars"
+        </p>
+      </header>
+      for chapter in Chapter.all {
+        <section>
+          <h2 class="eyebrow">{chapter.title}</h2>
+          for level in levels.all if level.chapter == chapter key level.picture {
+            <Card level={level}/>
+          }
+        </section>
+      }
+    </main>
+  </Frame>
+}
+
+view Card(level: Level) {
+  earned = stars_of(level)
+  shown = if earned > 0 { level.picture.sketch } else { level.start[..] }
+
+  <a class="level" class.drawn={earned > 0} href="?puzzle={level.picture.name}">
+    <span class="picture" aria-hidden="true">
+      <Thumbnail
+        grid={sketch.grid_of(shown)}
+        lit={sketch.lights(shown)}
+        label={level.picture.title}
+      />
+    </span>
+    <strong>{level.picture.title}</strong>
+    <StarRow earned={earned}/>
+  </a>
+}
+
+fn stars_of(level: Level) -> Int {
+  best = progress.best_for(level) else return 0
+  stars_for(best, level.par())
+}
