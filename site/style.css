@@ -48,6 +48,7 @@ h1, h2, h3, p { margin: 0 }
 .bench h1 { font-size: 2.2rem; line-height: 1.15; overflow-wrap: anywhere }
 .controls { display: flex; flex-wrap: wrap; align-items: center; justify-content: space-between; gap: 0.5rem }
 .controls .row { --gap: 0.15rem }
+.notice { min-height: 1.5em; color: #a5f2d2; font-size: 0.95rem; text-align: center }
 
 @media (max-width: 1100px) {
   .bench { grid-template-columns: 15rem minmax(0, 1fr); grid-template-rows: auto 1fr; gap: 1.5rem }

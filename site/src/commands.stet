@@ -2,7 +2,7 @@
 import widgets/shortcuts { Command }
 import ./rules/grid { Direction }
 
-pub type Action = turn(Direction) | undo | redo | restart
+pub type Action = turn(Direction) | undo | redo | restart | hint
 
 pub const commands: List<Command<Action>> = [
   Command { id: :turn(:left), label: "Carry left", keys: "a" },
@@ -12,4 +12,5 @@ pub const commands: List<Command<Action>> = [
   Command { id: :undo, label: "Undo", keys: "z" },
   Command { id: :redo, label: "Redo", keys: "y" },
   Command { id: :restart, label: "Restart", keys: "r" },
+  Command { id: :hint, label: "Hint", keys: "h" },
 ]

@@ -1,119 +1,125 @@
 // The screen on which a puzzle is played.
 import icons { Icon }
-import extra/undo
 import widgets/shortcuts
+import ./brief { Brief }
 import ./commands { Action, commands }
+import ./compass { Compass }
 import ./finish { Finish, verdict }
 import ./frame { Frame }
+import ./hint { Hint }
 import ./machine/keypad { Keypad }
 import ./machine/machine { Machine }
-import ./compass { Compass }
-import ./machine/trails { Preview, Sparks }
-import ./ripple { ripple }
+import ./machine/trails { Beacon, Preview, Sparks }
 import ./rules/carry { add_one }
 import ./rules/game { Game }
 import ./rules/grid { Cell, Direction }
 import ./rules/layout { Step }
 import ./rules/puzzle { Puzzle }
 import ./rules/sums { sums_of }
+import ./session { session }
 import ./tape { Tape }
 import ./tool_button { ToolButton }
-import ./brief { Brief }
 
 // The children are shown once the puzzle is solved, and lead on from it.
 pub view Play(puzzle: Puzzle, caption: Str, tip: Str, on.solve: Size, children: view()) {
-  var game = Game(puzzle)
-  var history = undo.History<Game>.new()
+  live play = session(puzzle, on.solve: on.solve(value))
   var listener = shortcuts.Listener()
   var heading = Direction.left
   var aim: Cell? = none
-  live rolling = ripple(puzzle.grid())
-  live lit = @rolling.shown?.after else @game.lit
-  live is_finished = @game.is_solved() and @rolling.shown is none
 
   // The drop that a press would make now.
-  live aimed: Step? = if @aim is some(cell) and @rolling.shown is none and @game.allows(cell) {
+  live aimed: Step? = if @aim is some(cell) and @play.carry is none and @play.game.allows(cell) {
     Step { cell, heading: @heading }
   } else {
     none
   }
 
   live sums = if @aimed is some(drop) {
-    sums_of(puzzle.board, @game.lit, drop)
+    sums_of(puzzle.board, @play.game.lit, drop)
   } else {
-    @game.last_sums()
-  }
-
-  fn drop_on(cell: Cell) {
-    before = @game
-    carry = @game.drop(Step { cell, heading: @heading }) else return
-    @rolling.play(before.lit, carry)
-    @history.record(before)
-    if @game.is_solved() { on.solve(@game.drops.size) }
+    @play.game.last_sums()
   }
 
   fn run(chosen: Action) {
-    if chosen is :undo | :redo | :restart { @rolling.cut_short() }
     match chosen {
       :turn(direction) => @heading = direction
-      :undo => @history.undo(edit @game)
-      :redo => @history.redo(edit @game)
-      :restart => @history.change(edit @game, it => it.go_back_to(0))
+      :undo => @play.step_back()
+      :redo => @play.step_forward()
+      :restart => @play.take_back(@play.game.drops.size)
+      :hint => {
+        @play.ask_for_hint()
+        if @play.hint is some(:drop(step)) { @heading = step.heading }
+      }
     }
   }
 
+  game = @play.game
   layout = puzzle.board.layout
 
   <Frame
     title={puzzle.title}
     on.keydown={if @listener.press(event, commands) is some(id) { run(id) }}
   >
-    <main class="bench" class.solved={@is_finished}>
-      <Brief game={@game} caption={caption} tip={tip}/>
+    <main class="bench" class.solved={@play.is_finished}>
+      <Brief game={game} caption={caption} tip={tip}/>
       <section>
-        <Machine layout={layout} lit={@lit} target={puzzle.target} heading={@heading}>
+        <Machine layout={layout} lit={@play.lit} target={puzzle.target} heading={@heading}>
+          if @play.hint is some(:drop(step)) { <Beacon cell={step.cell}/> }
           if @aimed is some(drop) {
-            <Preview layout={layout} drop={drop} carry={add_one(puzzle.board, @game.lit, drop)}/>
+            <Preview layout={layout} drop={drop} carry={add_one(puzzle.board, game.lit, drop)}/>
           }
-          if @rolling.shown is some(carry) { <Sparks layout={layout} carry={carry}/> }
+          if @play.carry is some(carry) { <Sparks layout={layout} carry={carry}/> }
           <Keypad
             layout={layout}
-            lit={@game.lit}
+            lit={game.lit}
             target={puzzle.target}
             aim={edit @aim}
             heading={edit @heading}
-            on.press={drop_on(value)}
+            on.press={@play.drop(Step { cell: value, heading: @heading })}
           />
         </Machine>
-        <p class="sr-only" role="status">{report(@game)}</p>
-        if @is_finished {
-          <Finish drops={@game.drops.size} par={puzzle.par()} on.retry={run(:restart)}>
+        if @play.is_finished {
+          <Finish drops={game.drops.size} par={puzzle.par()} on.retry={run(:restart)}>
             children()
           </Finish>
         } else {
           <div class="controls">
             <Compass heading={edit @heading}/>
-            <div class="row">
-              <ToolButton label="Undo" disabled={not @history.can_undo()} on.click={run(:undo)}>
-                <Icon name={icons.undo_2}/>
-              </ToolButton>
-              <ToolButton label="Redo" disabled={not @history.can_redo()} on.click={run(:redo)}>
-                <Icon name={icons.redo_2}/>
-              </ToolButton>
-              <ToolButton
-                label="Restart"
-                disabled={@game.drops.is_empty()}
-                on.click={run(:restart)}
-              >
-                <Icon name={icons.rotate_ccw}/>
-              </ToolButton>
-            </div>
+            <Buttons play={@play} on.run={run(value)}/>
           </div>
         }
+        <Notice play={@play}/>
       </section>
       <section><Tape grid={layout.grid} sums={@sums} is_preview={@aimed is not none}/></section>
     </main>
   </Frame>
+}
+
+view Buttons(play: session, on.run: Action) {
+  <div class="row">
+    <ToolButton label="Undo" disabled={not play.history.can_undo()} on.click={on.run(:undo)}>
+      <Icon name={icons.undo_2}/>
+    </ToolButton>
+    <ToolButton label="Redo" disabled={not play.history.can_redo()} on.click={on.run(:redo)}>
+      <Icon name={icons.redo_2}/>
+    </ToolButton>
+    <ToolButton label="Restart" disabled={play.game.drops.is_empty()} on.click={on.run(:restart)}>
+      <Icon name={icons.rotate_ccw}/>
+    </ToolButton>
+    <ToolButton label="Hint" on.click={on.run(:hint)}><Icon name={icons.lightbulb}/></ToolButton>
+  </div>
+}
+
+view Notice(play: session) {
+  <p class="notice" role="status">
+    if play.has_hit_glass {
+      "That cell is under glass. Send a carry to it."
+    } else if play.hint is some(advice) {
+      <Hint advice={advice} lit={play.game.lit} on.take_back={play.take_back(value)}/>
+    } else {
+      <span class="sr-only">{report(play.game)}</span>
+    }
+  </p>
 }
 
 // What a screen reader says after each drop.

@@ -1,7 +1,7 @@
 .machine {
   display: block;
   width: 100%;
-  max-height: max(20rem, 100dvh - 12.5rem);
+  max-height: max(20rem, 100dvh - 14rem);
   padding: 0.5rem 0;
   border: 1px solid var(--seam);
   border-radius: 1.25rem;

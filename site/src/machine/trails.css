@@ -26,6 +26,9 @@
   animation: burst 0.45s ease-out forwards;
 }
 
+.beacon .ring { stroke: #7dffc9; stroke-width: 9; animation: beckon 0.6s infinite alternate }
+
+@keyframes beckon { to { stroke-width: 3 } }
 @keyframes run { from { stroke-dashoffset: 1 } }
 @keyframes fade { to { stroke: var(--spark); opacity: 0 } }
 @keyframes burst { to { transform: scale(1.6); opacity: 0 } }

@@ -37,6 +37,10 @@ pub view Sparks(layout: Layout, carry: Carry) {
   </g>
 }
 
+pub view Beacon(cell: Cell) {
+  <g class="beacon" aria-hidden="true"><Ring cell={cell}/></g>
+}
+
 view Ring(cell: Cell) {
   at = center(cell)
 
