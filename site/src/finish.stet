@@ -1,8 +1,11 @@
 import ./rules/puzzle { stars_for }
+import ./sound
 import ./stars { StarRow }
 
 // The score for a finished picture. Its children lead on to the next one.
 pub view Finish(drops: Size, par: Size, on.retry, children: view()) {
+  task celebrate { sound.fanfare() }
+
   <div class="finish">
     <StarRow earned={stars_for(drops, par)}/>
     <p id="verdict">{verdict(drops, par)}</p>

@@ -27,8 +27,11 @@ header {
 }
 
 nav { display: flex }
+nav [aria-pressed]:not(:hover) { color: inherit; background: none }
 
 @media (max-width: 740px) {
   header { padding: 0.6rem 0.5rem 0.6rem 1rem }
   .name { font-size: 0.95rem }
+  .logo { display: none }
+  nav > * { width: min(2.5rem, 10.5vw); min-width: 0; padding-inline: 0 }
 }

@@ -1,16 +1,40 @@
 import icons { Icon }
+import widgets/tooltips
+import ./help { Help }
+import ./sound
 
 // Each screen draws its own frame, since only the outermost element hears every key.
 pub view Frame(title: Str, children: view(), ...div) {
+  var shows_help = false
+
   <div class="page dark" ...>
     <title>"{title} · Carry the One"</title>
     <header>
       <a class="name" href="./"><span class="logo" aria-hidden="true">"1"</span>"Carry the One"</a>
       <nav>
         <NavLink href="?gallery" label="Puzzles"><Icon name={icons.layout_grid}/></NavLink>
+        <button
+          class="ghost"
+          aria-label="Sound"
+          data-tip="Sound"
+          aria-pressed={sound.is_on}
+          on.click={sound.toggle()}
+        >
+          <Icon name={if sound.is_on { icons.volume_2 } else { icons.volume_x }}/>
+        </button>
+        <button
+          class="ghost"
+          aria-label="How to play"
+          data-tip="How to play"
+          on.click={@shows_help = true}
+        >
+          <Icon name={icons.circle_question_mark}/>
+        </button>
       </nav>
     </header>
     children()
+    if @shows_help { <Help on.close={@shows_help = false}/> }
+    <tooltips.Tooltips/>
   </div>
 }
 

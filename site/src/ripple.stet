@@ -1,6 +1,7 @@
 // Shows a carry one cell at a time. The game has already moved on, so nobody has to wait for this.
 import ./rules/carry { Carry }
 import ./rules/grid { Grid, Lights }
+import ./sound
 
 const hop_time = 120ms
 const overflow_time = 340ms
@@ -14,7 +15,8 @@ pub helper ripple(grid: Grid) {
     restart if running
 
     var so_far = Carry { cleared: [], landing: none, after: before }
-    for step in carry.cleared {
+    for count, step in carry.cleared {
+      sound.hop(count)
       so_far.cleared.push(step)
       so_far.after.swap_remove(step.cell)
       @shown = so_far
@@ -23,6 +25,7 @@ pub helper ripple(grid: Grid) {
       )
     }
 
+    if carry.landing is none { sound.drain() } else { sound.land(carry.cleared.size) }
     @shown = carry
     await sleep(afterglow)
     @shown = none

@@ -1,0 +1,22 @@
+import test_tabs { open_tab }
+import ./helpers { make_drops, text_of }
+
+with test_tabs
+
+test "keys that are pressed while the help is open don't reach the game" {
+  tab = open_tab("/")
+  make_drops(tab, "56←")
+  tab.click("How to play")
+  expect tab.is_visible("Got it")
+  tab.press("r")
+  tab.press("escape")
+  expect not tab.is_visible("Got it") and text_of(tab, "#drops") == "1"
+}
+
+test "sound stays off after a reload" {
+  tab = open_tab("/")
+  expect tab.attribute("Sound", "aria-pressed") == "true"
+  tab.click("Sound")
+  tab.reload()
+  expect tab.attribute("Sound", "aria-pressed") == "false"
+}
