@@ -2,9 +2,11 @@
 import router
 import site
 import ./campaign { LevelScreen, Resume }
-import ./frame { Frame }
 import ./gallery { Gallery }
+import ./lucky_dip { LuckyDip }
+import ./no_puzzle { NoPuzzle }
 import ./rules/levels
+import ./rules/lucky { Difficulty }
 
 const config = site.Config { base: "./" }
 
@@ -15,19 +17,11 @@ view Page() {
     } else {
       <NoPuzzle reason="There's no puzzle by that name."/>
     }
+  } else if Difficulty.from_name(router.query("lucky") else "") is some(difficulty) {
+    <LuckyDip key={difficulty} difficulty={difficulty}/>
   } else if router.query("gallery") is not none {
     <Gallery/>
   } else {
     <Resume/>
   }
-}
-
-view NoPuzzle(reason: Str) {
-  <Frame title="No such puzzle">
-    <main class="flow narrow">
-      <h1>"That doesn't add up"</h1>
-      <p>{reason}</p>
-      <p><a class="button primary" href="?gallery">"Choose a puzzle"</a></p>
-    </main>
-  </Frame>
 }

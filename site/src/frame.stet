@@ -13,6 +13,7 @@ pub view Frame(title: Str, children: view(), ...div) {
       <a class="name" href="./"><span class="logo" aria-hidden="true">"1"</span>"Carry the One"</a>
       <nav>
         <NavLink href="?gallery" label="Puzzles"><Icon name={icons.layout_grid}/></NavLink>
+        <NavLink href="?lucky=tricky" label="Lucky dip"><Icon name={icons.dices}/></NavLink>
         <button
           class="ghost"
           aria-label="Sound"

@@ -31,3 +31,17 @@ section { display: grid; grid-template-columns: repeat(4, minmax(0, 1fr)); gap: 
 .level.drawn { --pixel: var(--gold) }
 .level strong { font-size: min(0.95rem, 3.4vw) }
 .picture { width: 70%; height: min(6rem, 16vw) }
+
+.lucky { grid-template: auto 1fr / 1fr }
+
+.lucky > div {
+  display: grid;
+  place-content: center;
+  justify-items: center;
+  gap: 1rem;
+  padding: 1.25rem;
+  border: 1px dashed #4f6f79;
+  border-radius: 1rem;
+  font-size: 1rem;
+  text-align: center;
+}

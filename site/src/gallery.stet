@@ -2,6 +2,7 @@
 import ./frame { Frame }
 import ./progress
 import ./rules/levels { Chapter, Level }
+import ./rules/lucky { Difficulty }
 import ./rules/puzzle { stars_for }
 import ./rules/sketch
 import ./stars { StarRow }
@@ -27,6 +28,17 @@ pub view Gallery() {
           }
         </section>
       }
+      <section class="lucky">
+        <h2 class="eyebrow">"Lucky dip"</h2>
+        <div>
+          <p>"Have the machine lay out a new board, as often as you like."</p>
+          <div class="row">
+            for difficulty in Difficulty.all {
+              <a class="button" href="?lucky={difficulty.name}">{difficulty.title}</a>
+            }
+          </div>
+        </div>
+      </section>
     </main>
   </Frame>
 }

@@ -23,3 +23,18 @@ pub fn make_drops(tab: BrowserTab, drops: Str) {
 
   wait(5s)
 }
+
+// Asks for a hint and presses the cell that it marks, this many times.
+pub fn follow_hints(tab: BrowserTab, count: Int) {
+  for _ in 0..count {
+    tab.click("Hint")
+    tab.click(cell(beacon_index(tab, "y"), beacon_index(tab, "x")))
+  }
+
+  wait(10s)
+}
+
+fn beacon_index(tab: BrowserTab, axis: Str) -> Int {
+  position = tab.attribute(css(".beacon rect"), axis)?.to_int() else panic("no cell is marked")
+  position / 100
+}

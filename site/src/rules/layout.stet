@@ -1,6 +1,9 @@
 // A layout says where a carry goes next. It may have a loop in it, so only a Board can be played.
 import ./grid { Cell, Direction, Grid, Index }
 
+// The margins have room for this many.
+pub const max_pipes = 3
+
 // A bend is a diagonal mirror. A rising one leans like "/", and a falling one like "\".
 pub type Bend = rising | falling
 
@@ -29,6 +32,14 @@ pub data Layout {
   pipes: List<Pipe> = [],
   // A carry can pass under glass, but nothing can be dropped on it.
   glass: Set<Cell> = Set(),
+}
+
+// Returns false unless the ends are free and in different rows, and there's room for another pipe.
+pub fn Layout.add_pipe(edit self, from: RowEnd, to: RowEnd) -> Bool {
+  are_free = [from, to].all(end => end.row < @grid.height and @other_end(end) is none)
+  if not are_free or from.row == to.row or @pipes.size >= max_pipes { return false }
+  @pipes.push(Pipe { from, to })
+  true
 }
 
 pub fn Layout.other_end(self, end: RowEnd) -> RowEnd? {

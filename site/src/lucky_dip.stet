@@ -1,0 +1,39 @@
+// An endless supply of puzzles. Each has its number in its address, so it can be sent to a friend.
+import router
+import ./no_puzzle { NoPuzzle }
+import ./play { Play }
+import ./rules/lucky { Difficulty, lucky_puzzle }
+
+pub view LuckyDip(difficulty: Difficulty) {
+  live number = (router.query("number") else "").to_int()
+
+  task choose_number {
+    run while @number is none
+
+    router.replace(random_address(difficulty))
+  }
+
+  if @number is some(number) {
+    <LuckyPuzzle key={number} difficulty={difficulty} number={number}/>
+  }
+}
+
+view LuckyPuzzle(difficulty: Difficulty, number: Int) {
+  if lucky_puzzle(difficulty, number) is some(puzzle) {
+    <Play
+      puzzle={puzzle}
+      caption="{difficulty.title} · No. {number}"
+      tip="The machine made this one. Par is the best that it found, so you might just beat it."
+    >
+      <button class="primary" autofocus on.click={router.push(random_address(difficulty))}>
+        "Another one"
+      </button>
+    </Play>
+  } else {
+    <NoPuzzle reason="The machine couldn't make a puzzle from that number."/>
+  }
+}
+
+fn random_address(difficulty: Difficulty) -> Href {
+  "?lucky={difficulty.name}&number={1 + Random.below(99_999)}"
+}
