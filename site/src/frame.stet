@@ -14,6 +14,7 @@ pub view Frame(title: Str, children: view(), ...div) {
       <nav>
         <NavLink href="?gallery" label="Puzzles"><Icon name={icons.layout_grid}/></NavLink>
         <NavLink href="?lucky=tricky" label="Lucky dip"><Icon name={icons.dices}/></NavLink>
+        <NavLink href="?workshop" label="Workshop"><Icon name={icons.wrench}/></NavLink>
         <button
           class="ghost"
           aria-label="Sound"

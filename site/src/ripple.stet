@@ -10,10 +10,12 @@ const afterglow = 450ms
 pub helper ripple(grid: Grid) {
   // The part of the carry that has been shown so far.
   pub var shown: Carry? = none
+  pub var is_carrying = false
 
   pub action play(before: Lights, carry: Carry) {
     restart if running
 
+    @is_carrying = true
     var so_far = Carry { cleared: [], landing: none, after: before }
     for count, step in carry.cleared {
       sound.hop(count)
@@ -27,12 +29,14 @@ pub helper ripple(grid: Grid) {
 
     if carry.landing is none { sound.drain() } else { sound.land(carry.cleared.size) }
     @shown = carry
+    @is_carrying = false
     await sleep(afterglow)
     @shown = none
   }
 
   pub fn cut_short() {
     play.stop()
+    @is_carrying = false
     @shown = none
   }
 }

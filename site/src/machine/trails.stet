@@ -1,4 +1,5 @@
 // The marks that a carry leaves on the board, before it's dropped and as it runs.
+import ../rules/board { Loop }
 import ../rules/carry { Carry }
 import ../rules/grid { Cell }
 import ../rules/layout { Layout, Step }
@@ -34,6 +35,12 @@ pub view Sparks(layout: Layout, carry: Carry) {
     if carry.landing is some(landing) {
       <Ring key={(landing.cell.row, landing.cell.column)} cell={landing.cell}/>
     }
+  </g>
+}
+
+pub view LoopTrail(found: Loop) {
+  <g class="loop" aria-hidden="true">
+    for i, step in found.steps key i { <path d={path_through(hop_route(found.layout, step))}/> }
   </g>
 }
 

@@ -5,8 +5,8 @@ import ./layout { Layout, Step }
 // A track with more steps than this has taken one of them twice.
 const longest_track = 4 * max_side * max_side
 
-// The steps of a closed loop, in order.
-pub data Loop { steps: List<Step> }
+// The steps of a closed loop, in order, and the layout that has it.
+pub data Loop { layout: Layout, steps: List<Step> }
 
 // Whether a carry that never stopped would reach a drain in at most this many hops.
 pub spec fn drains_within(layout: Layout, step: Step, hops: Int) -> Bool {
@@ -60,7 +60,7 @@ fn loop_from(layout: Layout, start: Step) -> Loop {
     if step == start { break }
   }
 
-  Loop { steps }
+  Loop { layout, steps }
 }
 
 // The whole way from a step to its drain. A real carry stops at the first empty cell on it.

@@ -1,0 +1,122 @@
+// The screen on which someone builds a board of their own, and watches it count.
+import icons { Icon }
+import widgets/shortcuts
+import ../commands { commands }
+import ../compass { Compass }
+import ../frame { Frame }
+import ../machine/geometry { exit_at }
+import ../machine/keypad { Keypad }
+import ../machine/machine { Machine }
+import ../machine/trails { Beacon, LoopTrail, Preview, Sparks }
+import ../rules/carry { add_one }
+import ../rules/design { Design, blank, spiral }
+import ../rules/grid { Cell, Direction }
+import ../rules/layout { Step }
+import ../rules/puzzle { can_drop_on }
+import ../rules/sums { sums_of }
+import ../tape { Tape }
+import ../tool_button { ToolButton }
+import ./bench { Tool }
+
+pub view Workshop() {
+  var listener = shortcuts.Listener()
+  var heading = Direction.left
+  var aim: Cell? = none
+
+  live is_idle = bench.tool == :drop and bench.shown is none
+  live aimed: Step? = if @aim is some(cell) and @is_idle and can_drop_on(bench.design.board, cell) {
+    Step { cell, heading: @heading }
+  } else {
+    none
+  }
+
+  live sums = if @aimed is some(drop) {
+    sums_of(bench.design.board, bench.design.lit, drop)
+  } else {
+    bench.last_sums
+  }
+
+  task motor {
+    run while bench.is_motor_on
+
+    await bench.run_motor()
+  }
+
+  fn hear_key(event: KeyEvent) {
+    match @listener.press(event, commands) {
+      some(:turn(direction)) => @heading = direction
+      some(:undo) => bench.step_back()
+      some(:redo) => bench.step_forward()
+      else => return
+    }
+  }
+
+  board = bench.design.board
+  layout = board.layout
+
+  <Frame title="Workshop" on.keydown={hear_key(event)}>
+    <main class="bench">
+      <Toolbox/>
+      <section>
+        <Machine layout={layout} lit={bench.lit} target={none} heading={@heading}>
+          if bench.loose_end is some(end) { <Beacon cell={exit_at(layout.grid, end).cell}/> }
+          if bench.refused is some(found) { <LoopTrail found={found}/> }
+          if @aimed is some(drop) {
+            <Preview layout={layout} drop={drop} carry={add_one(board, bench.design.lit, drop)}/>
+          }
+          if bench.shown is some(carry) { <Sparks layout={layout} carry={carry}/> }
+          <Keypad
+            layout={layout}
+            lit={bench.design.lit}
+            target={none}
+            aim={edit @aim}
+            heading={edit @heading}
+            on.press={bench.press(Step { cell: value, heading: @heading })}
+          />
+        </Machine>
+        <div class="controls">
+          <Compass heading={edit @heading}/>
+          <Buttons/>
+        </div>
+        <p class="notice" class.danger={bench.refused is not none} role="status">{bench.notice}</p>
+      </section>
+      <section>
+        <Tape grid={layout.grid} sums={@sums} is_preview={@aimed is not none}/>
+      </section>
+    </main>
+  </Frame>
+}
+
+view Toolbox() {
+  <section>
+    <header>
+      <p class="eyebrow">"Build your own"</p>
+      <h1>"Workshop"</h1>
+    </header>
+    <div class="tools" role="group" aria-label="Tool">
+      for tool in Tool.all {
+        <button aria-pressed={tool == bench.tool} on.click={bench.choose(tool)}>
+          {tool.label}
+        </button>
+      }
+    </div>
+    <p class="guide">{bench.tool.guide}</p>
+    <div class="row">
+      <span class="eyebrow">"Start from"</span>
+      <button class="small" on.click={bench.load(blank())}>"Blank"</button>
+      <button class="small" on.click={bench.load(spiral())}>"Spiral"</button>
+    </div>
+  </section>
+}
+
+view Buttons() {
+  <div class="row">
+    <ToolButton label="Undo" disabled={not bench.history.can_undo()} on.click={bench.step_back()}>
+      <Icon name={icons.undo_2}/>
+    </ToolButton>
+    <button class="primary" on.click={bench.toggle_motor()}>
+      <Icon name={if bench.is_motor_on { icons.pause } else { icons.play }}/>
+      if bench.is_motor_on { "Stop motor" } else { "Run motor" }
+    </button>
+  </div>
+}

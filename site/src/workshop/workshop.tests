@@ -1,0 +1,66 @@
+import test_tabs { BrowserTab, css, open_tab, wait, becomes_true }
+import ../helpers { cell, margin, text_of }
+
+with test_tabs
+
+fn open_blank() -> BrowserTab {
+  tab = open_tab("/?workshop")
+  tab.click("Blank")
+  tab
+}
+
+fn use(tab: BrowserTab, tool: Str, cells: [(Int, Int)]) {
+  tab.click(tool)
+  for (row, column) in cells { tab.click(cell(row, column)) }
+}
+
+test "the motor rolls the spiral over, stops when it's told to, and is undone in one step" {
+  set_time_limit(120s)
+  tab = open_tab("/?workshop")
+  tab.click("Run motor")
+  expect becomes_true(20s, () => margin(tab, "left") == "0 0 0 8 0 0 2")
+  tab.click("Stop motor")
+  wait(5s)
+  expect margin(tab, "left") == "0 0 0 8 0 0 2"
+  tab.click("Undo")
+  expect margin(tab, "left") == "127 127 127 119 127 127 124"
+}
+
+test "the bend that would close a loop is refused, and the loop is shown" {
+  tab = open_blank()
+  use(tab, "Bend /", [(0, 0), (2, 3)])
+  use(tab, "Bend \\", [(0, 3), (2, 0)])
+  expect tab.has_text(css(".notice"), "circle forever")
+  expect tab.count(css(".bend")) == 3 and tab.count(css(".loop path")) == 10
+  tab.click(cell(5, 5))
+  expect tab.count(css(".bend")) == 4 and tab.count(css(".loop path")) == 0
+}
+
+test "a pipe takes overflow to another row, can't close a loop, and can be taken away" {
+  tab = open_blank()
+  use(tab, "Pipe", [(1, 0), (4, 6), (1, 6), (4, 0)])
+  expect tab.has_text(css(".notice"), "circle forever")
+  expect tab.count(css(".pipe")) == 1 and tab.count(css(".drain")) == 26
+  use(tab, "Drop", [(1, 0), (1, 0)])
+  wait(2s)
+  expect margin(tab, "left") == "0 0 0 0 1 0 0"
+  use(tab, "Pipe", [(4, 6)])
+  expect tab.count(css(".pipe")) == 0 and tab.count(css(".drain")) == 28
+}
+
+test "a pipe that's left half laid is forgotten" {
+  tab = open_blank()
+  use(tab, "Pipe", [(1, 0)])
+  tab.click("Paint")
+  use(tab, "Pipe", [(4, 6)])
+  expect tab.count(css(".pipe")) == 0
+  expect text_of(tab, ".notice") == "Now press the end of another row."
+}
+
+test "the motor won't drop on glass" {
+  tab = open_blank()
+  use(tab, "Glass", [(6, 6)])
+  tab.click("Run motor")
+  wait(2s)
+  expect tab.is_visible("Run motor") and margin(tab, "left") == "0 0 0 0 0 0 0"
+}
