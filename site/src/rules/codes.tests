@@ -1,0 +1,44 @@
+import ./levels
+import ./lucky { Difficulty }
+
+test "every level reads back from its code" {
+  puzzle = levels.all[each(0..levels.all.size)].puzzle()
+  expect read_puzzle(puzzle.title, puzzle_code(puzzle)) == puzzle
+}
+
+test "the code's spelling doesn't change, since people have links that use it" {
+  expect puzzle_code(levels.all[12].puzzle()) == "222-333-111.2l1r-1l0r.20u-20l-22u-21r"
+  expect puzzle_code(levels.all[4].puzzle()) == "000000-051901-010111-100001-010115..21u-25d"
+}
+
+test "a code with a loop in it is refused" {
+  expect read_puzzle("", each("48-84..00l", "00-00.0l1l-0r1r.00l")) fails Unusable.has_loop
+}
+
+test "a damaged code is refused" {
+  code = each(
+    "",
+    "..",
+    "00",
+    "00..",
+    "00-0..00l",
+    "00000000..00l",
+    "0c..00l",
+    "00..05l",
+    "20..00l",
+    "00..00l-00l",
+    "00-00.0l0r.00l",
+    "00-00.0l5r.00l",
+    "0é..00l",
+  )
+  expect read_puzzle("", code) fails Unusable.garbled
+}
+
+test "no change to a code makes the reader panic" (changes: List<(u8, u8)>) {
+  alphabet = "0123456789ablrud-."
+  var code = puzzle_code(levels.all[12].puzzle()).into_bytes()
+  for (at, letter) in changes { code[at % code.size] = alphabet[letter % alphabet.size] }
+  _ = read_puzzle("", code.utf8_lossy()) catch Unusable(_) { return }
+}
+
+expect Difficulty.all.all(it => it.drops <= longest_solution)
