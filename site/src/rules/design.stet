@@ -4,13 +4,12 @@ import ./grid { Cell, Grid, Lights, max_side }
 import ./layout { Bend, Layout, RowEnd }
 import ./sketch
 
+pub const full_grid = Grid { width: max_side, height: max_side }
+
 pub data Design { board: Board, lit: Lights }
 
 pub fn blank() -> Design {
-  Design {
-    board: sure_board(Layout { grid: Grid { width: max_side, height: max_side } }),
-    lit: Lights(),
-  }
+  Design { board: sure_board(Layout { grid: full_grid }), lit: Lights() }
 }
 
 // One long counter that winds in from the bottom right corner, and is just about to roll over.

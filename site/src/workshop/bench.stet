@@ -1,9 +1,11 @@
 // The workshop's state, and what each of its tools does.
+import storage
 import extra/undo
 import ../ripple { ripple }
 import ../rules/board { Loop }
 import ../rules/carry { add_one }
-import ../rules/design { Design, spiral }
+import ../rules/codes { Unusable, design_code, read_design }
+import ../rules/design { Design, full_grid, spiral }
 import ../rules/grid { Cell, Grid, max_side }
 import ../rules/layout { RowEnd, Step, max_pipes }
 import ../rules/puzzle { can_drop_on }
@@ -21,120 +23,136 @@ pub table Tool | label: Str | guide: Str {
   glass        | "Glass"    | "Press a cell to cover it, or to uncover it."
 }
 
-pub var design = spiral()
-pub var history = undo.History<Design>.new()
-pub var tool = Tool.drop
-pub var notice = ""
-pub var is_motor_on = false
-pub var last_sums = List<Sum>()
-var last_drop = corner_drop
+pub helper workbench() {
+  live saved = storage.slot("carry-the-one.workshop", "")
+  pub var design = restored(@saved.value)
+  pub var history = undo.History<Design>.new()
+  pub var tool = Tool.drop
+  pub var notice = ""
+  pub var is_motor_on = false
+  pub var last_sums = List<Sum>()
+  var last_drop = corner_drop
 
-// The first end of a pipe that's being laid.
-pub var loose_end: RowEnd? = none
+  // The first end of a pipe that's being laid.
+  pub var loose_end: RowEnd? = none
 
-// The loop that the last change would have closed.
-pub var refused: Loop? = none
+  // The loop that the last change would have closed.
+  pub var refused: Loop? = none
 
-live rolling = ripple(Grid { width: max_side, height: max_side })
-pub live shown = @rolling.shown
-pub live lit = @shown?.after else @design.lit
+  live rolling = ripple(full_grid)
+  pub live shown = @rolling.shown
+  pub live lit = @shown?.after else @design.lit
 
-pub fn choose(chosen: Tool) {
-  settle()
-  @tool = chosen
-}
+  task save {
+    restart on @design
 
-pub fn load(preset: Design) {
-  settle()
-  @history.change(edit @design, it => it = preset)
-  @last_drop = corner_drop
-}
-
-pub fn step_back() {
-  settle()
-  @history.undo(edit @design)
-}
-
-pub fn step_forward() {
-  settle()
-  @history.redo(edit @design)
-}
-
-pub fn toggle_motor() {
-  was_on = @is_motor_on
-  choose(:drop)
-  @is_motor_on = not was_on
-  if @is_motor_on { @history.record(@design) }
-}
-
-// Stops the machine, and forgets anything that was half done.
-pub fn settle() {
-  @rolling.cut_short()
-  @is_motor_on = false
-  @loose_end = none
-  @refused = none
-  @notice = ""
-  @last_sums = []
-}
-
-pub fn press(step: Step) {
-  (before, first_end) = (@design, @loose_end)
-  settle()
-  use_tool(step, first_end) catch Loop(found) {
-    @refused = found
-    @notice = "That would let a carry circle forever, so the board stays as it was."
+    @saved.set(design_code(@design))
   }
 
-  if @design != before { @history.record(before) }
-}
-
-fn use_tool(step: Step, first_end: RowEnd?) {
-  match @tool {
-    :drop => drop(step)
-    :paint => @design.toggle_light(step.cell)
-    :rising => @design.toggle_bend(step.cell, :rising)
-    :falling => @design.toggle_bend(step.cell, :falling)
-    :pipe => lay_pipe(step.cell, first_end)
-    :glass => @design.toggle_glass(step.cell)
+  pub fn choose(chosen: Tool) {
+    settle()
+    @tool = chosen
   }
-}
 
-fn drop(step: Step) {
-  if not can_drop_on(@design.board, step.cell) {
-    @notice = "That cell is under glass. Send a carry to it."
+  pub fn load(preset: Design) {
+    settle()
+    @history.change(edit @design, it => it = preset)
+    @last_drop = corner_drop
+  }
+
+  pub fn step_back() {
+    settle()
+    @history.undo(edit @design)
+  }
+
+  pub fn step_forward() {
+    settle()
+    @history.redo(edit @design)
+  }
+
+  pub fn toggle_motor() {
+    was_on = @is_motor_on
+    choose(:drop)
+    @is_motor_on = not was_on
+    if @is_motor_on { @history.record(@design) }
+  }
+
+  // Stops the machine, and forgets anything that was half done.
+  fn settle() {
+    @rolling.cut_short()
     @is_motor_on = false
-    return
+    @loose_end = none
+    @refused = none
+    @notice = ""
+    @last_sums = []
   }
 
-  made = add_one(@design.board, @design.lit, step)
-  @last_drop = step
-  @last_sums = sums_of(@design.board, @design.lit, step)
-  @rolling.play(@design.lit, made)
-  @design.lit = made.after
+  pub fn press(step: Step) {
+    (before, first_end) = (@design, @loose_end)
+    settle()
+    use_tool(step, first_end) catch Loop(found) {
+      @refused = found
+      @notice = "That would let a carry circle forever, so the board stays as it was."
+    }
+
+    if @design != before { @history.record(before) }
+  }
+
+  fn use_tool(step: Step, first_end: RowEnd?) {
+    match @tool {
+      :drop => drop(step)
+      :paint => @design.toggle_light(step.cell)
+      :rising => @design.toggle_bend(step.cell, :rising)
+      :falling => @design.toggle_bend(step.cell, :falling)
+      :pipe => lay_pipe(step.cell, first_end)
+      :glass => @design.toggle_glass(step.cell)
+    }
+  }
+
+  fn drop(step: Step) {
+    if not can_drop_on(@design.board, step.cell) {
+      @notice = "That cell is under glass. Send a carry to it."
+      @is_motor_on = false
+      return
+    }
+
+    made = add_one(@design.board, @design.lit, step)
+    @last_drop = step
+    @last_sums = sums_of(@design.board, @design.lit, step)
+    @rolling.play(@design.lit, made)
+    @design.lit = made.after
+  }
+
+  task run_motor {
+    run while @is_motor_on
+
+    loop {
+      drop(@last_drop)
+      await sleep(motor_pause)
+
+      // A long ripple is the best part, so the next drop waits for it.
+      while @rolling.is_carrying { await sleep(motor_pause) }
+    }
+  }
+
+  fn lay_pipe(cell: Cell, first_end: RowEnd?) {
+    end = RowEnd { row: cell.row, is_left: cell.column == 0 }
+    if 0 < cell.column < max_side - 1 {
+      @notice = "A pipe starts and ends at the left or right edge."
+    } else if @design.board.layout.other_end(end) is not none {
+      @design.remove_pipe(end)
+    } else if @design.board.layout.pipes.size >= max_pipes {
+      @notice = "There's only room for {max_pipes} pipes."
+    } else if first_end is some(from) {
+      if not @design.add_pipe(from, end) { @notice = "A pipe has to lead to another row." }
+    } else {
+      @loose_end = end
+      @notice = "Now press the end of another row."
+    }
+  }
 }
 
-pub fn run_motor() {
-  while @is_motor_on {
-    drop(@last_drop)
-    await sleep(motor_pause)
-
-    // A long ripple is the best part, so the next drop waits for it.
-    while @rolling.is_carrying { await sleep(motor_pause) }
-  }
-}
-
-fn lay_pipe(cell: Cell, first_end: RowEnd?) {
-  end = RowEnd { row: cell.row, is_left: cell.column == 0 }
-  if 0 < cell.column < max_side - 1 {
-    @notice = "A pipe starts and ends at the left or right edge."
-  } else if @design.board.layout.other_end(end) is not none {
-    @design.remove_pipe(end)
-  } else if @design.board.layout.pipes.size >= max_pipes {
-    @notice = "There's only room for {max_pipes} pipes."
-  } else if first_end is some(from) {
-    if not @design.add_pipe(from, end) { @notice = "A pipe has to lead to another row." }
-  } else {
-    @loose_end = end
-    @notice = "Now press the end of another row."
-  }
+fn restored(code: Str) -> Design {
+  found = read_design(code) catch Unusable(_) { return spiral() }
+  if found.board.layout.grid == full_grid { found } else { spiral() }
 }

@@ -16,69 +16,68 @@ import ../rules/puzzle { can_drop_on }
 import ../rules/sums { sums_of }
 import ../tape { Tape }
 import ../tool_button { ToolButton }
-import ./bench { Tool }
+import ./bench { Tool, workbench }
 
 pub view Workshop() {
+  live bench = workbench()
   var listener = shortcuts.Listener()
   var heading = Direction.left
   var aim: Cell? = none
 
-  live is_idle = bench.tool == :drop and bench.shown is none
-  live aimed: Step? = if @aim is some(cell) and @is_idle and can_drop_on(bench.design.board, cell) {
+  live is_idle = @bench.tool == :drop and @bench.shown is none
+  live aimed: Step? = if @aim is some(cell)
+      and @is_idle
+      and can_drop_on(@bench.design.board, cell) {
     Step { cell, heading: @heading }
   } else {
     none
   }
 
   live sums = if @aimed is some(drop) {
-    sums_of(bench.design.board, bench.design.lit, drop)
+    sums_of(@bench.design.board, @bench.design.lit, drop)
   } else {
-    bench.last_sums
-  }
-
-  task motor {
-    run while bench.is_motor_on
-
-    await bench.run_motor()
+    @bench.last_sums
   }
 
   fn hear_key(event: KeyEvent) {
     match @listener.press(event, commands) {
       some(:turn(direction)) => @heading = direction
-      some(:undo) => bench.step_back()
-      some(:redo) => bench.step_forward()
+      some(:undo) => @bench.step_back()
+      some(:redo) => @bench.step_forward()
       else => return
     }
   }
 
-  board = bench.design.board
+  board = @bench.design.board
   layout = board.layout
 
   <Frame title="Workshop" on.keydown={hear_key(event)}>
     <main class="bench">
-      <Toolbox/>
+      <Toolbox bench={@bench}/>
       <section>
-        <Machine layout={layout} lit={bench.lit} target={none} heading={@heading}>
-          if bench.loose_end is some(end) { <Beacon cell={exit_at(layout.grid, end).cell}/> }
-          if bench.refused is some(found) { <LoopTrail found={found}/> }
+        <Machine layout={layout} lit={@bench.lit} target={none} heading={@heading}>
+          if @bench.loose_end is some(end) { <Beacon cell={exit_at(layout.grid, end).cell}/> }
+          if @bench.refused is some(found) { <LoopTrail found={found}/> }
           if @aimed is some(drop) {
-            <Preview layout={layout} drop={drop} carry={add_one(board, bench.design.lit, drop)}/>
+            <Preview layout={layout} drop={drop} carry={add_one(board, @bench.design.lit, drop)}/>
           }
-          if bench.shown is some(carry) { <Sparks layout={layout} carry={carry}/> }
+          if @bench.shown is some(carry) { <Sparks layout={layout} carry={carry}/> }
           <Keypad
             layout={layout}
-            lit={bench.design.lit}
+            lit={@bench.design.lit}
             target={none}
             aim={edit @aim}
             heading={edit @heading}
-            on.press={bench.press(Step { cell: value, heading: @heading })}
+            on.press={@bench.press(Step { cell: value, heading: @heading })}
           />
         </Machine>
         <div class="controls">
           <Compass heading={edit @heading}/>
-          <Buttons/>
+          <Buttons bench={@bench}/>
         </div>
-        <p class="notice" class.danger={bench.refused is not none} role="status">{bench.notice}</p>
+        <p class="notice" class.danger={@bench.refused is not none} role="status">
+          {@bench.notice}
+        </p>
       </section>
       <section>
         <Tape grid={layout.grid} sums={@sums} is_preview={@aimed is not none}/>
@@ -87,7 +86,7 @@ pub view Workshop() {
   </Frame>
 }
 
-view Toolbox() {
+view Toolbox(bench: workbench) {
   <section>
     <header>
       <p class="eyebrow">"Build your own"</p>
@@ -109,7 +108,7 @@ view Toolbox() {
   </section>
 }
 
-view Buttons() {
+view Buttons(bench: workbench) {
   <div class="row">
     <ToolButton label="Undo" disabled={not bench.history.can_undo()} on.click={bench.step_back()}>
       <Icon name={icons.undo_2}/>

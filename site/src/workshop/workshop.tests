@@ -64,3 +64,16 @@ test "the motor won't drop on glass" {
   wait(2s)
   expect tab.is_visible("Run motor") and margin(tab, "left") == "0 0 0 0 0 0 0"
 }
+
+test "the board is still there after a reload, and leaving stops the motor" {
+  tab = open_blank()
+  use(tab, "Paint", [(0, 0), (0, 1), (0, 0)])
+  use(tab, "Bend /", [(3, 3)])
+  tab.reload()
+  expect margin(tab, "left") == "32 0 0 0 0 0 0" and tab.count(css(".bend")) == 1
+  tab.click("Run motor")
+  tab.click("Puzzles")
+  tab.click("Workshop")
+  wait(2s)
+  expect margin(tab, "left") == "32 0 0 0 0 0 1"
+}
