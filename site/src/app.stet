@@ -7,6 +7,7 @@ import ./lucky_dip { LuckyDip }
 import ./no_puzzle { NoPuzzle }
 import ./rules/levels
 import ./rules/lucky { Difficulty }
+import ./shared { SharedPuzzle }
 import ./workshop/workshop { Workshop }
 
 const config = site.Config { base: "./" }
@@ -20,6 +21,8 @@ view Page() {
     }
   } else if Difficulty.from_name(router.query("lucky") else "") is some(difficulty) {
     <LuckyDip key={difficulty} difficulty={difficulty}/>
+  } else if router.query("shared") is some(code) {
+    <SharedPuzzle key={code} title={router.query("title") else ""} code={code}/>
   } else if router.query("workshop") is not none {
     <Workshop/>
   } else if router.query("gallery") is not none {

@@ -17,6 +17,7 @@ import ../rules/sums { sums_of }
 import ../tape { Tape }
 import ../tool_button { ToolButton }
 import ./bench { Tool, workbench }
+import ./maker { PuzzleMaker }
 
 pub view Workshop() {
   live bench = workbench()
@@ -80,7 +81,10 @@ pub view Workshop() {
         </p>
       </section>
       <section>
-        <Tape grid={layout.grid} sums={@sums} is_preview={@aimed is not none}/>
+        <PuzzleMaker design={@bench.design}/>
+        if @bench.tool == :drop {
+          <Tape grid={layout.grid} sums={@sums} is_preview={@aimed is not none}/>
+        }
       </section>
     </main>
   </Frame>

@@ -1,0 +1,32 @@
+// A puzzle that someone made in the workshop. All of it is in the address.
+import ./no_puzzle { NoPuzzle }
+import ./play { Play }
+import ./rules/codes { Unusable, read_puzzle }
+import ./rules/puzzle { Puzzle }
+
+pub const longest_title = 24
+
+type Opened = playable(Puzzle) | refused(Unusable)
+
+pub view SharedPuzzle(title: Str, code: Str) {
+  match open_link(title, code) {
+    :playable(puzzle) => {
+      <Play
+        puzzle={puzzle}
+        caption="Made in the workshop"
+        tip="This page's address holds the whole puzzle. Copy it, and send it to a friend."
+      >
+        <a class="button primary" href="?workshop" autofocus>"Make your own"</a>
+      </Play>
+    }
+    :refused(:garbled) => <NoPuzzle reason="This link is damaged. It may have been cut short."/>
+    :refused(
+      :has_loop
+    ) => <NoPuzzle reason="A carry could circle forever on this board, so it can't be played."/>
+  }
+}
+
+fn open_link(title: Str, code: Str) -> Opened {
+  name = if title.is_blank() or title.char_count() > longest_title { "Untitled" } else { title }
+  :playable(read_puzzle(name, code) catch problem { return :refused(problem) })
+}
