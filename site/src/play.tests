@@ -71,8 +71,8 @@ test "the tape writes out the drop that's aimed, or else the last one" {
   wait(2s)
   tab.hover(cell(1, 4))
   expect text_of(tab, ".tape h2, .tape h3") == "If you drop here | Row 2 ←"
-  expect text_of(tab, ".figure") == "1111111 127 | + 0000100 4 | = 0000011 3"
-  expect text_of(tab, ".remark") == "carry 128 down the drain"
+  expect text_of(tab, ".figure") == "1111111 127 | + 0000100 4 | = 10000011 131"
+  expect text_of(tab, ".remark") == "128 goes down the drain, leaving 3"
   tab.hover("Carry up")
   expect text_of(tab, ".tape h2, .tape h3") == "Your last drop | Row 5 ←"
   expect text_of(tab, ".sum p") == "0011011 27 | + 0000010 2 | = 0011101 29"
@@ -113,10 +113,10 @@ test "the tape has a sum for each run of a carry that goes through pipes" {
   expect tab.texts(css(".sum p")) == [
     "111 7",
     "+ 010 2",
-    "= 001 1",
-    "carry 8 into the pipe",
-    "7 + 1 = 0",
-    "carry 8 into the pipe",
+    "= 1001 9",
+    "8 goes into the pipe, leaving 1",
+    "7 + 1 = 8",
+    "8 goes into the pipe, leaving 0",
     "0 + 1 = 1",
   ]
 }

@@ -20,9 +20,9 @@ pub view Tape(grid: Grid, sums: [Sum], is_preview: Bool) {
           places = sum.line.length(grid)
           <Figure sign="" amount={sum.before} places={places}/>
           <Figure sign="+" amount={sum.added} places={places}/>
-          <Figure sign="=" amount={sum.after} places={places}/>
+          <Figure sign="=" amount={sum.after + sum.carried} places={places}/>
         } else {
-          <p>"{sum.before} + {sum.added} = {sum.after}"</p>
+          <p>"{sum.before} + {sum.added} = {sum.after + sum.carried}"</p>
         }
         if remark_on(sum) is some(remark) { <p class="remark">{remark}</p> }
       </div>
@@ -44,10 +44,12 @@ fn name_of(line: Line) -> Text {
 }
 
 fn remark_on(sum: Sum) -> Text? {
-  match sum.ending {
-    :landed => none
-    :bend => "carry {sum.carried} round the bend"
-    :pipe => "carry {sum.carried} into the pipe"
-    :drain => "carry {sum.carried} down the drain"
+  way_out = match sum.ending {
+    :landed => return none
+    :bend => "round the bend"
+    :pipe => "into the pipe"
+    :drain => "down the drain"
   }
+
+  "{sum.carried} goes {way_out}, leaving {sum.after}"
 }
