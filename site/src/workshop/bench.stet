@@ -29,7 +29,7 @@ pub helper workbench() {
   pub var history = undo.History<Design>.new()
   pub var tool = Tool.drop
   pub var notice = ""
-  pub var is_motor_on = false
+  pub live is_motor_on = run_motor.running
   pub var last_sums = List<Sum>()
   var last_drop = corner_drop
 
@@ -73,14 +73,15 @@ pub helper workbench() {
   pub fn toggle_motor() {
     was_on = @is_motor_on
     choose(:drop)
-    @is_motor_on = not was_on
-    if @is_motor_on { @history.record(@design) }
+    if was_on { return }
+    @history.record(@design)
+    run_motor()
   }
 
   // Stops the machine, and forgets anything that was half done.
   fn settle() {
     @rolling.cut_short()
-    @is_motor_on = false
+    run_motor.stop()
     @loose_end = none
     @refused = none
     @notice = ""
@@ -109,11 +110,11 @@ pub helper workbench() {
     }
   }
 
-  fn drop(step: Step) {
+  // Returns false if the drop is refused.
+  fn drop(step: Step) -> ignorable Bool {
     if not can_drop_on(@design.board, step.cell) {
       @notice = "That cell is under glass. Send a carry to it."
-      @is_motor_on = false
-      return
+      return false
     }
 
     made = add_one(@design.board, @design.lit, step)
@@ -121,13 +122,13 @@ pub helper workbench() {
     @last_sums = sums_of(@design.board, @design.lit, step)
     @rolling.play(@design.lit, made)
     @design.lit = made.after
+    true
   }
 
-  task run_motor {
-    run while @is_motor_on
+  action run_motor() {
+    restart if running
 
-    loop {
-      drop(@last_drop)
+    while drop(@last_drop) {
       await sleep(motor_pause)
 
       // A long ripple is the best part, so the next drop waits for it.
