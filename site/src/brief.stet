@@ -2,7 +2,7 @@ import ./rules/game { Game }
 import ./thumbnail { Thumbnail }
 
 // What to draw, and how it's going.
-pub view Brief(game: Game, caption: Str, tip: Str) {
+pub view Brief(game: Game, caption: Str, tip: Str, children: view()) {
   puzzle = game.puzzle
 
   <section class="brief">
@@ -23,5 +23,6 @@ pub view Brief(game: Game, caption: Str, tip: Str) {
       </div>
       <div><dt class="eyebrow">"Par"</dt><dd id="par">"{puzzle.par()}"</dd></div>
     </dl>
+    children()
   </section>
 }

@@ -23,6 +23,7 @@ view LuckyPuzzle(difficulty: Difficulty, number: Int) {
     <Play
       puzzle={puzzle}
       caption="{difficulty.title} · No. {number}"
+      offers_link={true}
       tip="The machine made this one. Par is the best that it found, so you might just beat it."
     >
       <button class="primary" autofocus on.click={router.push(random_address(difficulty))}>

@@ -4,6 +4,7 @@ import widgets/shortcuts
 import ./brief { Brief }
 import ./commands { Action, commands }
 import ./compass { Compass }
+import ./copy_link { CopyLink }
 import ./finish { Finish, verdict }
 import ./frame { Frame }
 import ./hint { Hint }
@@ -21,7 +22,14 @@ import ./tape { Tape }
 import ./tool_button { ToolButton }
 
 // The children are shown once the puzzle is solved, and lead on from it.
-pub view Play(puzzle: Puzzle, caption: Str, tip: Str, on.solve: Size, children: view()) {
+pub view Play(
+  puzzle: Puzzle,
+  caption: Str,
+  tip: Str,
+  offers_link: Bool = false,
+  on.solve: Size,
+  children: view(),
+) {
   live play = session(puzzle, on.solve: on.solve(value))
   var listener = shortcuts.Listener()
   var heading = Direction.left
@@ -61,7 +69,9 @@ pub view Play(puzzle: Puzzle, caption: Str, tip: Str, on.solve: Size, children: 
     on.keydown={if @listener.press(event, commands) is some(id) { run(id) }}
   >
     <main class="bench" class.solved={@play.is_finished}>
-      <Brief game={game} caption={caption} tip={tip}/>
+      <Brief game={game} caption={caption} tip={tip}>
+        if offers_link { <CopyLink/> }
+      </Brief>
       <section>
         <Machine layout={layout} lit={@play.lit} target={puzzle.target} heading={@heading}>
           if @play.hint is some(:drop(step)) { <Beacon cell={step.cell}/> }

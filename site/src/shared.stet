@@ -14,7 +14,8 @@ pub view SharedPuzzle(title: Str, code: Str) {
       <Play
         puzzle={puzzle}
         caption="Made in the workshop"
-        tip="This page's address holds the whole puzzle. Copy it, and send it to a friend."
+        offers_link={true}
+        tip="Light the outlined cells, and no others. A one that's dropped on a lit cell carries onward."
       >
         <a class="button primary" href="?workshop" autofocus>"Make your own"</a>
       </Play>

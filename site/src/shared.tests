@@ -12,6 +12,10 @@ test "a friend who follows the link draws the picture that was painted" {
   maker.type("Name", "Dots & #dashes?")
   maker.click("Scramble it")
 
+  maker.click("Copy link")
+  link = maker.copied() else panic("nothing was copied")
+  expect link.starts_with("http") and link.ends_with(maker.address())
+
   friend = open_tab(maker.address(), browser: "friend")
   expect text_of(friend, "h1") == "Dots & #dashes?"
   follow_hints(friend, 3)
@@ -27,16 +31,16 @@ test "a board that's all glass makes no puzzle, and the page says so" {
 }
 
 test "a link to a board with a loop is never offered, and nor is a damaged one" {
-  tab = open_tab("/?shared=48-80..00l")
+  tab = open_tab("/?shared=48-80..1-00l")
   expect tab.count(css(".machine")) == 1 and text_of(tab, "h1") == "Untitled"
-  tab.visit("/?shared=48-84..00l")
+  tab.visit("/?shared=48-84..1-00l")
   expect tab.has_text(css("main"), "circle forever") and tab.count(css(".machine")) == 0
   tab.visit("/?shared=48-80..0")
   expect tab.is_visible("This link is damaged. It may have been cut short.")
 }
 
 test "a friend's par can be beaten" {
-  tab = open_tab("/?shared=00..01l-01l")
+  tab = open_tab("/?shared=00..2-01l-01l")
   tab.click(cell(0, 0))
   wait(2s)
   expect text_of(tab, "#verdict") == "Drawn in 1 drop, 1 under par!"

@@ -2,8 +2,8 @@
 // everything.
 //
 // A design is its rows, a dot and its pipes, as in "051-000.0l1r". Each cell is a hex digit, which
-// adds 1 for a light, 2 for glass, and 4 or 8 for a bend. A puzzle has another dot and its
-// solution, as in ".02l-11u".
+// adds 1 for a light, 2 for glass, and 4 or 8 for a bend. A puzzle has another dot, its par and its
+// solution, as in ".2-02l-11u". The par gives away a link that was cut short between two drops.
 import ./board { Board, Loop }
 import ./design { Design }
 import ./grid { Cell, Direction, Grid, Index, Lights, Side }
@@ -25,7 +25,7 @@ pub fn design_code(design: Design) -> Text {
 
 pub fn puzzle_code(puzzle: Puzzle) -> Text {
   drops = puzzle.solution.map(it => "{it.cell.row}{it.cell.column}{it.heading.name.first_bytes(1)}")
-  "{design_code(Design { board: puzzle.board, lit: puzzle.start })}.{drops.join("-")}"
+  "{design_code(Design { board: puzzle.board, lit: puzzle.start })}.{drops.size}-{drops.join("-")}"
 }
 
 fn cell_code(layout: Layout, lit: Lights, cell: Cell) -> Text {
@@ -44,8 +44,9 @@ pub fn read_design(code: Str) -> Design {
 pub fn read_puzzle(title: Str, code: Str) -> Puzzle {
   (front, some(back)) = code.cut_last('.') else fail Unusable.garbled
   start = read_design(front)
-  words = back.split('-').list()
-  if words.size > longest_solution { fail Unusable.garbled }
+  (par, some(solution)) = back.cut('-') else fail Unusable.garbled
+  words = solution.split('-').list()
+  if par.to_int() != words.size or words.size > longest_solution { fail Unusable.garbled }
   drops = words.map(word => read_drop(word) else fail Unusable.garbled)
   Puzzle.drawn_by(title, start.board, start.lit, drops) else fail Unusable.garbled
 }

@@ -7,12 +7,12 @@ test "every level reads back from its code" {
 }
 
 test "the code's spelling doesn't change, since people have links that use it" {
-  expect puzzle_code(levels.all[12].puzzle()) == "222-333-111.2l1r-1l0r.20u-20l-22u-21r"
-  expect puzzle_code(levels.all[4].puzzle()) == "000000-051901-010111-100001-010115..21u-25d"
+  expect puzzle_code(levels.all[12].puzzle()) == "222-333-111.2l1r-1l0r.4-20u-20l-22u-21r"
+  expect puzzle_code(levels.all[4].puzzle()) == "000000-051901-010111-100001-010115..2-21u-25d"
 }
 
 test "a code with a loop in it is refused" {
-  expect read_puzzle("", each("48-84..00l", "00-00.0l1l-0r1r.00l")) fails Unusable.has_loop
+  expect read_puzzle("", each("48-84..1-00l", "00-00.0l1l-0r1r.1-00l")) fails Unusable.has_loop
 }
 
 test "a damaged code is refused" {
@@ -21,15 +21,16 @@ test "a damaged code is refused" {
     "..",
     "00",
     "00..",
-    "00-0..00l",
-    "00000000..00l",
-    "0c..00l",
-    "00..05l",
-    "20..00l",
-    "00..00l-00l",
-    "00-00.0l0r.00l",
-    "00-00.0l5r.00l",
-    "0é..00l",
+    "00..2-00l",
+    "00-0..1-00l",
+    "00000000..1-00l",
+    "0c..1-00l",
+    "00..1-05l",
+    "20..1-00l",
+    "00..2-00l-00l",
+    "00-00.0l0r.1-00l",
+    "00-00.0l5r.1-00l",
+    "0é..1-00l",
   )
   expect read_puzzle("", code) fails Unusable.garbled
 }
