@@ -16,6 +16,9 @@
   --digits: ui-monospace, "SF Mono", Menlo, Consolas, "DejaVu Sans Mono", monospace;
   --font-heading: "Iowan Old Style", "Palatino Linotype", Georgia, "DejaVu Serif", serif;
   --radius: 10px;
+  background: var(--night);
+  /* A long tape can bring a scrollbar, which mustn't move the board under the pointer. */
+  scrollbar-gutter: stable;
 }
 
 .page {

@@ -7,4 +7,4 @@ ul { display: flex; flex-wrap: wrap; justify-content: center; gap: 0.75rem; marg
 li { width: 5.6rem; margin: 0; color: var(--faint); font-size: 0.8rem; line-height: 1.3; text-align: center }
 li > svg { display: block; width: 3.75rem; margin: 0 auto 0.25rem }
 
-.help :global(.shortcuts) { margin: 0 }
+.help :global(.shortcuts) { display: grid; grid-template-columns: 1fr 1fr; gap: 0 2rem; width: auto; min-width: 0; margin: 0 }
