@@ -17,3 +17,10 @@ test "random clicks and keys never break the page" {
   set_time_limit(120s)
   open_tab(screens[each(0..screens.size)]).run_random_steps(60)
 }
+
+test "a puzzle from the foot of the gallery opens at its top" {
+  tab = open_tab("/?gallery")
+  tab.resize(360, 560)
+  tab.click(css(`a[href$="invader"]`))
+  expect tab.bounding_box(css("h1")).y > 0.0
+}

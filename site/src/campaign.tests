@@ -6,6 +6,9 @@ with test_tabs
 test "every level can be played to par, from the first to the last" {
   set_time_limit(120s)
   tab = open_tab("/")
+
+  // With no sound, this long test can stay in the simulated browser.
+  tab.click("Sound")
   for level in levels.all {
     expect text_of(tab, "h1") == level.picture.title and text_of(tab, "#drops") == "0"
     make_drops(tab, level.solution)

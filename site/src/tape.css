@@ -6,7 +6,7 @@
   background: linear-gradient(#0003, transparent 1.1rem), var(--paper);
   font: 0.92rem/1.5 var(--digits);
   /* This tears the bottom edge. */
-  mask: conic-gradient(from -45deg at bottom, #000 90deg, transparent 0) bottom / 14px 100%;
+  mask: conic-gradient(from -45deg at bottom, #000 90deg, transparent 0) bottom / 14px 100% repeat-x;
 }
 
 h2, h3 { color: #6b5a3c; font: 700 0.75rem/1.8 var(--digits) }

@@ -48,7 +48,7 @@ pub fn total_position(layout: Layout, line: Line) -> Point {
 }
 
 pub fn view_box(layout: Layout) -> Text {
-  (side, top) = (total_offset(layout, :left) + 36, total_offset(layout, :up) + 28)
+  (side, top) = (total_offset(layout, :left) + 42, total_offset(layout, :up) + 28)
   "{-side} {-top} {layout.grid.width * pitch + 2 * side} {layout.grid.height * pitch + 2 * top}"
 }
 

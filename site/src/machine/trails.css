@@ -29,7 +29,7 @@
 .beacon .ring { stroke: #7dffc9; stroke-width: 9; animation: beckon 0.6s infinite alternate }
 .loop { fill: none; stroke: #ff4d5e; stroke-width: 12; stroke-linecap: round; animation: beckon 0.4s 6 alternate }
 
-@keyframes beckon { to { stroke-width: 3 } }
+@keyframes beckon { to { opacity: 0.35 } }
 @keyframes run { from { stroke-dashoffset: 1 } }
 @keyframes fade { to { stroke: var(--spark); opacity: 0 } }
 @keyframes burst { to { transform: scale(1.6); opacity: 0 } }

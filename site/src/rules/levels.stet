@@ -35,7 +35,7 @@ pub const all: List<Level> = [
   Level {
     picture: :heart,
     chapter: :straight,
-    tip: "Light the outlined cells, and no others. Drop a one on a lit cell, and it carries.",
+    tip: "Light the outlines and clear the blue. Press a cell to add one, and a lit cell carries.",
     layout: `....... ....... ....... ....... ....... .......`,
     start: ".##.##. ####### ###.### .#####. ..##.## ....###",
     solution: "23← 46← 56←",
@@ -164,7 +164,7 @@ pub const all: List<Level> = [
   Level {
     picture: :house,
     chapter: :glass,
-    tip: "Look for a cell that only one track can reach.",
+    tip: "Deal with the glass first, since you can mend the rest directly.",
     layout: `/.....\ ...o... ..ooo.. ..ooo.. ..ooo.. .......`,
     start: "####### #.##.#. ##.#.#. ##.#.## .#...#. ..####.",
     pipes: [Pipe { from: left_of(2), to: right_of(1) }],
