@@ -25,6 +25,8 @@ pub fn Board.new(layout: Layout) -> Board fails Loop {
     if layout.grid.has(step.cell) { drains_within(layout, step, longest_track) }
   })
 
+  claim if succeeds { identical(result.layout, layout) }
+
   if all_steps(layout).first_where(step => not drains(layout, step, longest_track)) is some(stuck) {
     fail loop_from(layout, stuck)
   }

@@ -74,6 +74,9 @@ pub fn Layout.arrival(self, step: Step) -> Step? {
 pub fn Layout.next(self, step: Step) -> Step? {
   claim if result is some(next) { @grid.has(next.cell) }
 
+  // A carry never vanishes in the middle of the board.
+  claim if result is none { @grid.neighbor(step.cell, step.heading) is none }
+
   arrival = try @arrival(step)
   bend = @bends.get(arrival.cell) else return arrival
   Step { cell: arrival.cell, heading: turn(bend, arrival.heading) }

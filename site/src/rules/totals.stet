@@ -57,10 +57,13 @@ pub fn total(grid: Grid, lit: Lights, line: Line) -> Int {
   low_total(grid, lit, line, line.length(grid))
 }
 
-// The total of a line's lowest few places.
+// The total of a line's lowest few places. Its binary digits are the line's lights.
 fn low_total(grid: Grid, lit: Lights, line: Line, places: Int) -> Int {
   require 0 <= places <= line.length(grid)
   claim 0 <= result < worth(places)
+  claim every place in 0..places {
+    ((result >> place) & 1 == 1) == lit.has(line.cell_at(grid, place))
+  }
 
   if places == 0 { return 0 }
   top = if lit.has(line.cell_at(grid, places - 1)) { worth(places - 1) } else { 0 }

@@ -6,7 +6,7 @@ import ../rules/board { Loop }
 import ../rules/carry { add_one }
 import ../rules/codes { Unusable, design_code, read_design }
 import ../rules/design { Design, full_grid, spiral }
-import ../rules/grid { Cell, Grid, max_side }
+import ../rules/grid { Cell, max_side }
 import ../rules/layout { RowEnd, Step, max_pipes }
 import ../rules/puzzle { can_drop_on }
 import ../rules/sums { Sum, sums_of }

@@ -9,7 +9,7 @@ import ../machine/keypad { Keypad }
 import ../machine/machine { Machine }
 import ../machine/trails { Beacon, LoopTrail, Preview, Sparks }
 import ../rules/carry { add_one }
-import ../rules/design { Design, blank, spiral }
+import ../rules/design { blank, spiral }
 import ../rules/grid { Cell, Direction }
 import ../rules/layout { Step }
 import ../rules/puzzle { can_drop_on }
