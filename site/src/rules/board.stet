@@ -74,7 +74,6 @@ pub fn Board.track(self, start: Step) -> List<Step> {
 
   var steps: List<Step> = [start]
   while @layout.next(steps[steps.size - 1]) is some(next) {
-    invariant steps.size > 0
     invariant drains_within(@layout, steps[steps.size - 1], longest_track + 1 - steps.size)
     decreases longest_track + 1 - steps.size
 

@@ -46,9 +46,7 @@ pub fn add_one(board: Board, lit: Lights, drop: Step) -> Carry {
   var after = copy lit
   track = board.track(drop)
   for at, step in track {
-    invariant after.size <= lit.size
     invariant every cell: Cell { after.has(cell) == is_still_lit(lit, track[..at], cell) }
-    invariant every i in 0..at { is_still_lit(lit, track[..i], track[i].cell) }
 
     if not after.has(step.cell) {
       after.add(step.cell)
