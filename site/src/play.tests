@@ -152,7 +152,24 @@ test "after a wrong turn, the hint offers to take back just the wasted drops" {
 
 test "a drop on glass is explained, and costs nothing" {
   tab = open_tab("/?puzzle=dice")
+  expect tab.count(css(".glass")) == 6
   tab.click(cell(1, 1))
   expect text_of(tab, ".notice") == "That cell is under glass. Send a carry to it."
   expect text_of(tab, "#drops") == "0" and tab.is_disabled("Undo")
+}
+
+test "each total stands at its own end of its line, and those that the carry runs toward stand out" {
+  tab = open_tab("/")
+  expect text_of(tab, `.margin [x="-55"][y="550"], .margin [x="755"][y="550"]`) == "7 | 112"
+  expect text_of(tab, `.margin [x="50"][y="-44"], .margin [x="50"][y="644"]`) == "24 | 6"
+  tab.click("Carry down")
+  expect text_of(tab, ".ahead text") == "6 | 15 | 31 | 26 | 47 | 63 | 54"
+}
+
+test "the small picture has the target's cells, and no others" {
+  tab = open_tab("/?puzzle=tick")
+  expect tab.count(css(".target .on")) == 6
+  for (x, y) in [(51, 11), (41, 21), (1, 31), (31, 31), (11, 41), (21, 41)] {
+    expect tab.count(css(".target .on[x='{x}'][y='{y}']")) == 1
+  }
 }

@@ -77,3 +77,13 @@ test "the board is still there after a reload, and leaving stops the motor" {
   wait(2s)
   expect margin(tab, "left") == "32 0 0 0 0 0 1"
 }
+
+test "the motor repeats the last drop, in that drop's direction" {
+  tab = open_blank()
+  tab.click("Carry down")
+  tab.click(cell(2, 0))
+  tab.click("Carry up")
+  tab.click("Run motor")
+  tab.click("Stop motor")
+  expect margin(tab, "left") == "0 0 0 64 0 0 0"
+}
