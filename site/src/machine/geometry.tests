@@ -1,4 +1,5 @@
-import ../rules/helpers { step_at }
+import random
+import ../rules/helpers { any_board, step_at }
 import ../rules/layout { Pipe }
 import ../rules/sketch { layout_of, left_of, right_of }
 
@@ -19,4 +20,24 @@ test "a carry is drawn along its pipe, whichever way it goes" {
 
 test "a carry that drains is drawn as far as its drain" {
   expect path_through(hop_route(two_rows(), step_at(0, 0, :left))) == "M24 50L-6 50"
+}
+
+test "on any board, every drain, pipe and total is inside the picture" (seed: u32) {
+  var rng = random.new(seed)
+  layout = any_board(edit rng).layout
+  [left, top, width, height] = view_box(layout).words().list().filter_map(it => it.to_int()) else {
+    panic("a view box has four numbers")
+  }
+
+  var points = drains(layout)
+  for index in 0..layout.pipes.size { points.extend(pipe_route(layout, index)) }
+  for side in Direction.all {
+    points.extend(lines(layout.grid, side).map(line => total_position(layout, line)))
+  }
+
+  // A total's digits reach about this far from its middle.
+  room = 25
+  for at in points {
+    expect left + room < at.x < left + width - room and top + room < at.y < top + height - room
+  }
 }
