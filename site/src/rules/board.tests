@@ -1,4 +1,5 @@
-import ./helpers { board_of, step_at }
+import random
+import ./helpers { any_layout, board_of, step_at }
 import ./layout { Pipe }
 import ./sketch { layout_of, left_of, right_of }
 
@@ -48,4 +49,32 @@ test "a ring of pipes is refused, and so is a ring of a pipe and bends" {
 
 test "a ring with a gap in it is allowed" {
   expect board_of(`/.\ \..`).track(step_at(1, 2, :up)).size == 7
+}
+
+// This looks for a step that comes round again, and knows nothing of `longest_track`.
+fn has_loop(layout: Layout) -> Bool {
+  for start in all_steps(layout) {
+    var seen = Set<Step>(), next: Step? = start
+    while next is some(step) {
+      if not seen.add(step) { return true }
+      next = layout.next(step)
+    }
+  }
+
+  false
+}
+
+test "a layout is refused only if some track comes back on itself" (seed: u32) {
+  var rng = random.new(seed)
+  layout = any_layout(edit rng)
+  if has_loop(layout) {
+    expect Board(layout) fails Loop { .. }
+  } else {
+    expect Board(layout) succeeds
+  }
+}
+
+test "a track that has more steps than the board has cells isn't taken for a loop" {
+  board = board_of(`/\/\/.\ \...\// /.///\\ \/.\\.. /./\.// \\.\.\\ .\/\/\/`)
+  expect board.track(step_at(3, 6, :left)).size == 75
 }

@@ -12,21 +12,25 @@ pub fn board_of(drawn: Str, pipes: [Pipe] = []) -> Board {
   Board(sketch.layout_of(drawn, pipes: pipes)) catch _ { panic("the test's board has a loop") }
 }
 
-// A board of any size, which is often crowded with bends and pipes, so that its tracks cross.
+// A layout of any size, which is often crowded with bends and pipes, so that its tracks cross.
+pub fn any_layout(edit rng: Rng) -> Layout {
+  var drawn = Layout { grid: Grid { width: rng.between(1, 7), height: rng.between(1, 7) } }
+  crowding = rng.float() / 2.0
+  for cell in drawn.grid.cells() {
+    if rng.chance(crowding) { drawn.bends[cell] = Bend.all[rng.below(2)] }
+    if rng.chance(0.1) { drawn.glass.add(cell) }
+  }
+
+  for _ in 0..rng.below(6) {
+    _ = drawn.add_pipe(any_end(drawn.grid, edit rng), any_end(drawn.grid, edit rng))
+  }
+
+  drawn
+}
+
 pub fn any_board(edit rng: Rng) -> Board {
   loop {
-    var drawn = Layout { grid: Grid { width: rng.between(1, 7), height: rng.between(1, 7) } }
-    crowding = rng.float() / 2.0
-    for cell in drawn.grid.cells() {
-      if rng.chance(crowding) { drawn.bends[cell] = Bend.all[rng.below(2)] }
-      if rng.chance(0.1) { drawn.glass.add(cell) }
-    }
-
-    for _ in 0..rng.below(6) {
-      _ = drawn.add_pipe(any_end(drawn.grid, edit rng), any_end(drawn.grid, edit rng))
-    }
-
-    return Board(drawn) catch Loop(_) { continue }
+    return Board(any_layout(edit rng)) catch Loop(_) { continue }
   }
 }
 

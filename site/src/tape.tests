@@ -1,0 +1,27 @@
+import test_tabs { css, open_tab }
+import ./helpers { cell, text_of }
+
+with test_tabs
+
+test "the tape says when a carry goes round a bend, and names each line that it runs along" {
+  tab = open_tab("/?puzzle=tick")
+  tab.click("Carry up")
+  tab.hover(cell(2, 1))
+  expect text_of(tab, ".sum h3") == "Column 2 ↑ | Row 2 → | Column 4 ↓"
+  expect tab.texts(css(".sum p")) == [
+    "01101 13",
+    "+ 00100 4",
+    "= 10001 17",
+    "16 goes round the bend, leaving 1",
+    "44 + 4 = 48",
+    "16 goes round the bend, leaving 32",
+    "20 + 4 = 24",
+  ]
+}
+
+test "the tape follows a carry that crosses its own path" {
+  tab = open_tab("/?shared=590-911-010..1-22l")
+  tab.hover(cell(1, 2))
+  expect text_of(tab, ".sum h3") == "Row 2 ← | Column 1 ↑ | Row 1 → | Column 2 ↓"
+  expect tab.texts(css(".sum p")).last() == "4 + 2 = 6"
+}
