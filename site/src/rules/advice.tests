@@ -1,6 +1,7 @@
 import ./board { all_steps }
 import ./helpers { step_at }
 import ./levels
+import ./lucky { lucky_puzzle }
 
 test "after a false start, following the advice makes par" {
   set_time_limit(120s)
@@ -21,5 +22,57 @@ test "a good drop is kept, even if the stored solution begins differently" {
   _ = game.drop(step_at(5, 6, :left))
   expect advise(game) is :drop(_)
   _ = game.drop(step_at(0, 0, :left))
+  expect advise(game) == :take_back(1)
+}
+
+// Asks a solver that has far more effort to spend than a hint does.
+fn is_par_in_reach(game: Game) -> Bool {
+  var patient = Solver(game.puzzle.board, game.puzzle.target, 1_000_000)
+  match patient.shortest(game.lit, game.puzzle.par() - game.drops.size) {
+    :found(_) => true
+    :impossible => false
+    :gave_up => panic("even the patient solver gave up")
+  }
+}
+
+test "on every level, each first drop is kept if par is still in reach, and else taken back" {
+  set_time_limit(120s)
+  puzzle = levels.all[each(0..levels.all.size)].puzzle()
+  var good_drops = 0
+  for step in all_steps(puzzle.board.layout) {
+    var game = Game(puzzle)
+    if game.drop(step) is none { continue }
+    if is_par_in_reach(game) {
+      good_drops += 1
+      :drop(next) = advise(game) else panic("a good drop wasn't kept")
+      expect game.drop(next) is not none and is_par_in_reach(game)
+    } else {
+      expect advise(game) == :take_back(1)
+    }
+  }
+
+  // So at least one of them was off the stored solution.
+  expect good_drops >= 2
+}
+
+test "a good drop is kept even if it takes over 3,000 positions to see that" {
+  var game = Game(lucky_puzzle(:fiendish, 9) else panic("no puzzle was made"))
+  _ = game.drop(step_at(0, 4, :right))
+  var hasty = Solver(game.puzzle.board, game.puzzle.target, 3000)
+  expect hasty.shortest(game.lit, 6) is :gave_up
+  expect advise(game) is :drop(_)
+}
+
+test "a search that gives up doesn't say that par is out of reach" {
+  set_time_limit(120s)
+  var game = Game(lucky_puzzle(:fiendish, 9) else panic("no puzzle was made"))
+  _ = game.drop(step_at(0, 3, :left))
+  expect is_par_in_reach(game)
+  expect advise(game) == :unsure(1)
+}
+
+test "once par's drops are all spent, it's out of reach" {
+  var game = Game(levels.all[0].puzzle())
+  for step in game.puzzle.solution[..2] + [step_at(0, 0, :left)] { _ = game.drop(step) }
   expect advise(game) == :take_back(1)
 }
