@@ -1,5 +1,5 @@
-import test_tabs { open_tab }
-import ./helpers { follow_hints, margin, text_of }
+import test_tabs { css, open_tab }
+import ./helpers { digits, follow_hints, margin, text_of }
 
 with test_tabs
 
@@ -17,4 +17,13 @@ test "a lucky puzzle survives a reload, can be solved, and leads to another" {
   expect margin(tab, "left") == first
   tab.back()
   expect text_of(tab, "h1") == "Puzzles"
+}
+
+// The page runs as JavaScript, so this pins what the rules' own tests can't.
+test "a lucky link opens the puzzle that it always has, glass and all" {
+  tab = open_tab("/?lucky=fiendish&number=99999")
+  expect text_of(tab, "h1") == "House" and text_of(tab, "#par") == "7"
+  expect tab.is_visible("Fiendish · No. 99999")
+  expect digits(tab, 7) == "1110100 1111111 0101011 1101011 1101010 1111110"
+  expect [".bend", ".pipe", ".glass"].map(part => tab.count(css(part))) == [6, 3, 5]
 }

@@ -1,4 +1,5 @@
-// The pictures that puzzles ask for. sketch.stet reads them.
+// The pictures that puzzles ask for. sketch.stet reads them. A lucky number picks its picture by
+// position, so adding or moving a row here changes the puzzles in links that have been sent.
 
 pub table Picture | title: Str  | sketch: Str {
   heart           | "Heart"     | ".##.##. ####### ####### .#####. ..###.. ...#..."
