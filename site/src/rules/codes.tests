@@ -1,9 +1,23 @@
+import random
+import ./helpers { any_board, any_lights }
 import ./levels
 import ./lucky { Difficulty }
 
 test "every level reads back from its code" {
   puzzle = levels.all[each(0..levels.all.size)].puzzle()
   expect read_puzzle(puzzle.title, puzzle_code(puzzle)) == puzzle
+}
+
+test "any design reads back from its code" (seed: u32) {
+  var rng = random.new(seed)
+  board = any_board(edit rng)
+  design = Design { board, lit: any_lights(board, 0.5, edit rng) }
+  expect read_design(design_code(design)) == design
+}
+
+test "a code that's cut short anywhere is refused" {
+  code = puzzle_code(levels.all[19].puzzle())
+  for size in 0..code.size { expect read_puzzle("", code[..size]) fails Unusable.garbled }
 }
 
 test "the code's spelling doesn't change, since people have links that use it" {
@@ -31,6 +45,9 @@ test "a damaged code is refused" {
     "00-00.0l0r.1-00l",
     "00-00.0l5r.1-00l",
     "0é..1-00l",
+    "00-00.0l1l-0l1r.1-00l",
+    "00-00-00-00-00.0l1l-0r2l-1r3l-2r4l.1-00l",
+    "0000..8-03l-03l-03l-03l-03l-03l-03l-03l",
   )
   expect read_puzzle("", code) fails Unusable.garbled
 }

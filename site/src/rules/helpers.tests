@@ -1,6 +1,6 @@
 import random { Rng }
 import ./board { Board, Loop }
-import ./grid { Cell, Direction, Grid, Index }
+import ./grid { Cell, Direction, Grid, Index, Lights }
 import ./layout { Bend, Layout, Pipe, RowEnd, Step }
 import ./sketch
 
@@ -36,4 +36,11 @@ pub fn any_board(edit rng: Rng) -> Board {
 
 fn any_end(grid: Grid, edit rng: Rng) -> RowEnd {
   RowEnd { row: rng.below(grid.height), is_left: rng.chance(0.5) }
+}
+
+// Each cell is lit with this chance.
+pub fn any_lights(board: Board, chance: F64, edit rng: Rng) -> Lights {
+  var lit = Set.of(board.layout.grid.cells())
+  lit.retain(_ => rng.chance(chance))
+  lit
 }

@@ -1,4 +1,4 @@
-import ./helpers { board_of }
+import ./helpers { any_board, any_lights, board_of }
 import ./layout { Pipe }
 import ./sketch { left_of, lights, right_of }
 
@@ -8,4 +8,12 @@ test "a scrambled puzzle's target is the picture that it was made from" {
   var rng = random.new(each(0..50))
   made = scramble("Test", board, picture, 3, edit rng) else panic("no puzzle was made")
   expect made.target == picture and made.par() == 3
+}
+
+test "that holds of any picture on any board" (seed: u32) {
+  var rng = random.new(seed)
+  board = any_board(edit rng)
+  picture = any_lights(board, rng.float(), edit rng)
+  made = scramble("Test", board, picture, 7, edit rng) else return
+  expect made.target == picture and made.par() == 7
 }

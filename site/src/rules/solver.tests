@@ -1,6 +1,7 @@
+import random
 import ./board { all_steps }
 import ./carry { add_one }
-import ./helpers { board_of }
+import ./helpers { any_board, any_lights, board_of }
 import ./layout { Pipe }
 import ./puzzle { can_drop_on, replay }
 import ./sketch { left_of, lights, right_of }
@@ -41,4 +42,17 @@ test "the solver tells having too few drops from running out of effort" {
   expect patient.shortest(Lights(), 4) is :found(_)
   var hasty = Solver(board_of("oo."), lights("#.."), 2)
   expect hasty.shortest(Lights(), 4) is :gave_up
+}
+
+// A solver that pruned too much would call a level's par the least, or par lost, when it isn't.
+test "on any board, the solver finds a way to whatever a few drops have drawn" (seed: u32) {
+  set_time_limit(120s)
+  var rng = random.new(seed)
+  board = any_board(edit rng)
+  start = any_lights(board, 0.75, edit rng)
+  drops = rng.sample(all_steps(board.layout).filter(step => can_drop_on(board, step.cell)), 3)
+  target = replay(board, start, drops) else panic("a drop was refused")
+  var solver = Solver(board, target, 1_000_000)
+  :found(way) = solver.shortest(start, drops.size) else panic("no way was found")
+  expect way.size <= drops.size and replay(board, start, way) == target
 }

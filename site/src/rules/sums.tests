@@ -1,6 +1,6 @@
 import random
 import ./board { all_steps }
-import ./helpers { any_board, board_of, step_at }
+import ./helpers { any_board, any_lights, board_of, step_at }
 import ./layout { Layout, Pipe }
 import ./sketch { left_of, lights, right_of }
 
@@ -107,8 +107,7 @@ test "on any board, every drop leaves the lights and the sums that a plain model
   set_time_limit(120s)
   var rng = random.new(seed)
   board = any_board(edit rng)
-  var lit = Set.of(board.layout.grid.cells())
-  lit.retain(_ => rng.chance(0.85))
+  lit = any_lights(board, 0.85, edit rng)
   for drop in all_steps(board.layout) {
     (cell, heading) = (drop.cell, drop.heading)
     start = Walker { x: cell.column, y: cell.row, dx: heading.dx, dy: heading.dy }
