@@ -69,6 +69,7 @@ fn loop_from(layout: Layout, start: Step) -> Loop {
 pub fn Board.track(self, start: Step) -> List<Step> {
   require @layout.grid.has(start.cell)
   claim terminates
+  claim never panics
   claim result.size > 0 and result[0] == start
   claim every i in 0..result.size { @layout.next(result[i]) == result.get(i + 1) }
 

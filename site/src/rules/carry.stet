@@ -14,6 +14,7 @@ pub fn Carry.path(self) -> List<Step> {
 pub fn add_one(board: Board, lit: Lights, drop: Step) -> Carry {
   require board.layout.grid.has(drop.cell)
   claim terminates
+  claim never panics
 
   // The carry starts at the drop and follows the track, so it has no landing only at a drain.
   claim result.cleared.is_empty() or result.cleared[0] == drop

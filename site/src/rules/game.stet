@@ -2,7 +2,7 @@
 import ./carry { Carry, add_one }
 import ./grid { Cell, Lights }
 import ./layout { Step }
-import ./puzzle { Puzzle, can_drop_on, replay }
+import ./puzzle { Puzzle, can_drop_on, drawing, replay }
 import ./sums { Sum, sums_of }
 
 pub type Game {
@@ -10,10 +10,20 @@ pub type Game {
   pub readonly drops: List<Step>,
   pub readonly lit: Lights,
 }
+  // The lights are what the drops have drawn, so no drop goes uncounted.
+  claim drawing(@puzzle.board, @puzzle.start, @drops) is some(drawn) and identical(drawn, @lit)
 
-pub fn Game.new(puzzle: Puzzle) -> Game { Game { puzzle, drops: [], lit: puzzle.start } }
+pub fn Game.new(puzzle: Puzzle) -> Game {
+  claim identical(result.puzzle, puzzle) and result.drops.is_empty() and not result.is_solved()
 
-pub fn Game.is_solved(self) -> Bool { @lit.same_as(@puzzle.target) }
+  Game { puzzle, drops: [], lit: puzzle.start }
+}
+
+pub fn Game.is_solved(self) -> Bool {
+  claim result == (every cell: Cell { @lit.has(cell) == @puzzle.target.has(cell) })
+
+  @lit.same_as(@puzzle.target)
+}
 
 // How many of the picture's cells are still dark, and how many others are lit.
 pub fn Game.missing(self) -> Int { @puzzle.target.count(cell => not @lit.has(cell)) }
@@ -27,6 +37,8 @@ pub fn Game.allows(self, cell: Cell) -> Bool {
 pub fn Game.drop(edit self, step: Step) -> Carry? {
   claim (result is none) == (old @is_solved() or not can_drop_on(@puzzle.board, step.cell))
   claim if result is none { identical(self, old self) } else { @drops == old @drops + [step] }
+  claim identical(@puzzle, old @puzzle)
+  claim if result is some(carry) { identical(carry, add_one(@puzzle.board, old @lit, step)) }
   claim if result is not none {
     identical(@lit, add_one(@puzzle.board, old @lit, step).after)
   }
@@ -44,6 +56,10 @@ pub fn Game.lit_after(self, drops: Size) -> Lights {
 }
 
 pub fn Game.go_back_to(edit self, drops: Size) {
+  require drops <= @drops.size
+  claim never panics
+  claim identical(@puzzle, old @puzzle) and @drops == (old @drops)[..drops]
+
   @lit = @lit_after(drops)
   @drops.truncate(drops)
 }
@@ -51,4 +67,22 @@ pub fn Game.go_back_to(edit self, drops: Size) {
 pub fn Game.last_sums(self) -> List<Sum> {
   last = @drops.last() else return []
   sums_of(@puzzle.board, @lit_after(@drops.size - 1), last)
+}
+
+// The page never calls this. It's here for its claim, which is that every puzzle can be won.
+pub fn play_solution(puzzle: Puzzle) -> Game {
+  claim terminates
+  claim never panics
+  claim identical(result.puzzle, puzzle)
+  claim result.is_solved() and result.drops.size <= puzzle.par()
+
+  var game = Game(puzzle)
+  for at, step in puzzle.solution {
+    invariant identical(game.puzzle, puzzle) and game.drops == puzzle.solution[..at]
+
+    if game.is_solved() { break }
+    _ = game.drop(step)
+  }
+
+  game
 }

@@ -29,3 +29,19 @@ test "drops on glass, and drops that change nothing, make no puzzle" {
 }
 
 expect [3, 4, 5, 6, 7].map(drops => stars_for(drops, 4)) == [3, 3, 2, 2, 1]
+
+test "going back restores the lights and the tape, even from a finished picture" {
+  var game = count_to_two()
+  for column in [0, 0, 2] { _ = game.drop(step_at(0, column, :left)) }
+  expect game.is_solved() and game.last_sums().map(sum => (sum.before, sum.after)) == [(1, 2)]
+  game.go_back_to(1)
+  expect game.lit == lights("#.#") and game.drops == [step_at(0, 0, :left)]
+  expect game.last_sums().map(sum => (sum.before, sum.after)) == [(1, 5)]
+}
+
+// Anyone can write such a puzzle in a link, which is why the claim says "at most par".
+test "a solution that passes through its own picture wins early" {
+  drops = List.filled(3, step_at(0, 0, :left))
+  puzzle = Puzzle.drawn_by("", board_of("."), Lights(), drops) else panic("no puzzle")
+  expect play_solution(puzzle).drops.size == 1
+}

@@ -11,11 +11,17 @@ pub type Puzzle {
   pub readonly target: Lights,
   pub readonly solution: List<Step>,
 }
-  claim replay(@board, @start, @solution) is some(drawn) and drawn.same_as(@target)
+  claim drawing(@board, @start, @solution) is some(drawn) and drawn.same_as(@target)
   claim not @start.same_as(@target)
 
 // The target is whatever the drops draw. Returns none if one isn't allowed, or nothing changes.
 pub fn Puzzle.drawn_by(title: Str, board: Board, start: Lights, solution: [Step]) -> Puzzle? {
+  claim (result is not none)
+    == (drawing(board, start, solution) is some(drawn) and not start.same_as(drawn))
+  claim if result is some(made) {
+    identical(made.board, board) and identical(made.start, start) and made.solution == solution
+  }
+
   target = try replay(board, start, solution)
   if start.same_as(target) { return none }
   Puzzle { title, board, start, target, solution }
@@ -28,10 +34,23 @@ pub fn can_drop_on(board: Board, cell: Cell) -> Bool {
   board.layout.grid.has(cell) and not board.layout.glass.has(cell)
 }
 
-// Returns none if a drop isn't allowed.
+// What some drops draw, or none if one isn't allowed.
+pub spec fn drawing(board: Board, start: Lights, drops: [Step]) -> Lights? {
+  claim (result is not none) == (every drop in drops { can_drop_on(board, drop.cell) })
+
+  last = drops.last() else return start
+  lit = try drawing(board, start, drops[..drops.size - 1])
+  if can_drop_on(board, last.cell) { add_one(board, lit, last).after } else { none }
+}
+
 pub fn replay(board: Board, start: Lights, drops: [Step]) -> Lights? {
+  claim never panics
+  claim identical(result, drawing(board, start, drops))
+
   var lit = start
-  for drop in drops {
+  for at, drop in drops {
+    invariant identical(some(lit), drawing(board, start, drops[..at]))
+
     if not can_drop_on(board, drop.cell) { return none }
     lit = add_one(board, lit, drop).after
   }
