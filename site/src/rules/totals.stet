@@ -3,7 +3,7 @@
 import ./board { Board }
 import ./carry { add_one }
 import ./grid { Cell, Direction, Grid, Index, Lights, max_side }
-import ./layout { Step }
+import ./layout { Layout, RowEnd, Step }
 
 // A row or a column, read so that a carry with this heading goes from low places to high ones.
 pub data Line { heading: Direction, index: Index }
@@ -68,6 +68,68 @@ fn low_total(grid: Grid, lit: Lights, line: Line, places: Int) -> Int {
   if places == 0 { return 0 }
   top = if lit.has(line.cell_at(grid, places - 1)) { worth(places - 1) } else { 0 }
   top + low_total(grid, lit, line, places - 1)
+}
+
+// There's no bend ahead of the drop in its line, and no pipe at the end that it runs toward.
+pub spec fn has_straight_run(layout: Layout, drop: Step) -> Bool {
+  (grid, line) = (layout.grid, line_of(drop))
+  end = RowEnd { row: drop.cell.row, is_left: drop.heading == :left }
+  has_bend = any cell, _ in layout.bends {
+    line.has(cell) and line.place_of(grid, cell) > line.place_of(grid, drop.cell)
+  }
+
+  has_pipe = any pipe in layout.pipes { pipe.from == end or pipe.to == end }
+  not has_bend and not (has_pipe and drop.heading.is_horizontal())
+}
+
+// On a straight run, whatever is lit, the line counts as an odometer does and nothing else changes.
+pub proof fn a_straight_run_adds(board: Board, lit: Lights, drop: Step) {
+  require board.layout.grid.has(drop.cell) and has_straight_run(board.layout, drop)
+  require add_one(board, lit, drop) returns _  // It does, unless memory runs out.
+
+  spec grid = board.layout.grid
+  spec line = line_of(drop)
+  spec carry = add_one(board, lit, drop)
+  spec answer = total(grid, lit, line) + worth(line.place_of(grid, drop.cell))
+  spec rollover = worth(line.length(grid))
+
+  claim total(grid, carry.after, line) == if answer < rollover { answer } else { answer - rollover }
+  claim (carry.landing is none) == (answer >= rollover)
+  claim every cell: Cell {
+    if not line.has(cell) { carry.after.has(cell) == lit.has(cell) }
+  }
+
+  prove every i in 0..carry.cleared.size { is_ahead(grid, drop, carry.cleared[i]) } by {
+    stays_ahead(board, carry.cleared, i)
+  }
+
+  if carry.cleared.last() is some(last) { goes_straight(board.layout, drop, last) }
+  a_straight_carry_is_addition(board, lit, drop)
+}
+
+// The step is in the drop's line, with its heading, and isn't behind it.
+spec fn is_ahead(grid: Grid, drop: Step, step: Step) -> Bool {
+  line = line_of(drop)
+  grid.has(step.cell)
+    and line_of(step) == line
+    and line.place_of(grid, step.cell) >= line.place_of(grid, drop.cell)
+}
+
+proof fn goes_straight(layout: Layout, drop: Step, step: Step) {
+  require has_straight_run(layout, drop) and is_ahead(layout.grid, drop, step)
+  claim if layout.next(step) is some(next) { is_ahead(layout.grid, drop, next) }
+}
+
+proof fn stays_ahead(board: Board, steps: [Step], at: Int) {
+  require 0 <= at < steps.size and board.layout.grid.has(steps[0].cell)
+  require has_straight_run(board.layout, steps[0])
+  require every i in 1..steps.size { board.layout.next(steps[i - 1]) == steps[i] }
+  claim is_ahead(board.layout.grid, steps[0], steps[at])
+
+  if at > 0 {
+    stays_ahead(board, steps, at - 1)
+    goes_straight(board.layout, steps[0], steps[at - 1])
+  }
 }
 
 // If a carry runs straight, its line's total goes up by what the drop is worth. A carry that goes
