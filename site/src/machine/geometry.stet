@@ -1,7 +1,7 @@
 // Where the machine's parts are drawn. The origin is the top left corner of the grid.
 import ../rules/grid { Cell, Direction, Grid, opposite }
 import ../rules/layout { Layout, RowEnd, Step }
-import ../rules/totals { Line, lines }
+import ../rules/totals { Line, line_of, lines }
 
 // The distance from one cell to the next.
 pub const pitch = 100
@@ -34,8 +34,34 @@ pub fn exit_at(grid: Grid, end: RowEnd) -> Step {
 }
 
 pub fn drains(layout: Layout) -> List<Point> {
-  exits = Direction.all.flat_map(it => lines(layout.grid, it)).map(it => exit_of(layout.grid, it))
-  exits.filter(exit => layout.next(exit) is none).map(exit => beyond(exit, drain_offset))
+  // Wherever a carry can drain there's a mark, and there's none where it would go on.
+  claim every step: Step {
+    if layout.grid.has(step.cell) {
+      result.has(beyond(step, drain_offset)) == (layout.next(step) is none)
+    }
+  }
+
+  exits(layout.grid)
+    .filter(exit => layout.next(exit) is none)
+    .map(exit => beyond(exit, drain_offset))
+}
+
+// Every step that runs off the grid.
+fn exits(grid: Grid) -> List<Step> {
+  claim every step: Step {
+    result.has(step) == (grid.has(step.cell) and grid.neighbor(step.cell, step.heading) is none)
+  }
+
+  all_lines = Direction.all.flat_map(heading => lines(grid, heading))
+  prove every step: Step {
+    if grid.has(step.cell) and grid.neighbor(step.cell, step.heading) is none {
+      lines(grid, step.heading).has(line_of(step))
+        and all_lines.has(line_of(step))
+        and exit_of(grid, line_of(step)) == step
+    }
+  }
+
+  all_lines.map(line => exit_of(grid, line))
 }
 
 // The totals of the rows stand clear of the pipes, each of which has a lane of its own.
@@ -54,6 +80,10 @@ pub fn view_box(layout: Layout) -> Text {
 
 // A pipe to the far side crosses the board in the gap beside the row that it's going to.
 pub fn pipe_route(layout: Layout, index: Int) -> List<Point> {
+  require 0 <= index < layout.pipes.size
+  claim result.first() == center(exit_at(layout.grid, layout.pipes[index].from).cell)
+  claim result.last() == center(exit_at(layout.grid, layout.pipes[index].to).cell)
+
   pipe = layout.pipes[index]
   (from, to) = (exit_at(layout.grid, pipe.from), exit_at(layout.grid, pipe.to))
   lane = first_lane + lane_width * index

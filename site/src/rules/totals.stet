@@ -42,6 +42,11 @@ pub fn Line.cell_at(self, grid: Grid, place: Int) -> Cell {
 }
 
 pub fn lines(grid: Grid, heading: Direction) -> List<Line> {
+  spec across = if heading.is_horizontal() { grid.height } else { grid.width }
+  claim every line: Line {
+    result.has(line) == (line.heading == heading and line.index < across)
+  }
+
   count = if heading.is_horizontal() { grid.height } else { grid.width }
   List.filled_by(count, index => Line { heading, index })
 }
