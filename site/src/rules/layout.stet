@@ -34,8 +34,20 @@ pub data Layout {
   glass: Set<Cell> = Set(),
 }
 
+pub spec fn Layout.has_pipe_at(self, end: RowEnd) -> Bool {
+  any pipe in @pipes { pipe.from == end or pipe.to == end }
+}
+
+pub spec fn Layout.are_pipes_on_grid(self) -> Bool {
+  every pipe in @pipes { pipe.from.row < @grid.height and pipe.to.row < @grid.height }
+}
+
 // Returns false unless the ends are free and in different rows, and there's room for another pipe.
 pub fn Layout.add_pipe(edit self, from: RowEnd, to: RowEnd) -> Bool {
+  claim if (old self).are_pipes_on_grid() { @are_pipes_on_grid() }
+  claim if (old self).has_pipe_at(from) or (old self).has_pipe_at(to) { not result }
+  claim if result { @pipes == old @pipes + [Pipe { from, to }] } else { identical(self, old self) }
+
   are_free = [from, to].all(end => end.row < @grid.height and @other_end(end) is none)
   if not are_free or from.row == to.row or @pipes.size >= max_pipes { return false }
   @pipes.push(Pipe { from, to })
@@ -76,6 +88,11 @@ pub fn Layout.next(self, step: Step) -> Step? {
 
   // A carry never vanishes in the middle of the board.
   claim if result is none { @grid.neighbor(step.cell, step.heading) is none }
+
+  // Nor at a pipe, as long as every pipe joins two rows of the grid.
+  claim if result is none and step.heading.is_horizontal() and @are_pipes_on_grid() {
+    not @has_pipe_at(RowEnd { row: step.cell.row, is_left: step.heading == :left })
+  }
 
   arrival = try @arrival(step)
   bend = @bends.get(arrival.cell) else return arrival

@@ -15,3 +15,11 @@ test "no level can be solved in fewer drops than its par" {
 test "no two levels share a picture, since scores are saved under its name" {
   expect Set.of(all.map(level => level.picture)).size == all.size
 }
+
+// A level lists its pipes directly, where every other board has to go through `add_pipe`.
+test "each level's pipes have free ends on its grid, and its start is the size of its board" {
+  level = all[each(0..all.size)]
+  var bare = sketch.layout_of(level.layout)
+  for pipe in level.pipes { expect bare.add_pipe(pipe.from, pipe.to) }
+  expect sketch.grid_of(level.start) == bare.grid
+}

@@ -83,8 +83,7 @@ pub spec fn has_straight_run(layout: Layout, drop: Step) -> Bool {
     line.has(cell) and line.place_of(grid, cell) > line.place_of(grid, drop.cell)
   }
 
-  has_pipe = any pipe in layout.pipes { pipe.from == end or pipe.to == end }
-  not has_bend and not (has_pipe and drop.heading.is_horizontal())
+  not has_bend and not (layout.has_pipe_at(end) and drop.heading.is_horizontal())
 }
 
 // On a straight run, whatever is lit, the line counts as an odometer does and nothing else changes.
