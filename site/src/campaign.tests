@@ -56,3 +56,24 @@ test "a wrong address is explained, and unreadable scores count as none" {
   tab.click("Choose a puzzle")
   expect text_of(tab, "#tally") == "0 of 20 drawn, 0 of 60 stars"
 }
+
+test "a better score replaces a worse one" {
+  tab = open_tab("/")
+  tab.click("Sound")
+  make_drops(tab, "00← 00← 23← 46← 56←")
+  tab.click("Play again")
+  make_drops(tab, "23← 46← 56←")
+  tab.click("Puzzles")
+  expect text_of(tab, "#tally") == "1 of 20 drawn, 3 of 60 stars"
+}
+
+test "the gallery shows a level's start until it's drawn, and then its picture" {
+  tab = open_tab("/?gallery")
+  tab.click("Sound")
+  card = `a[href$="tick"]`
+  expect tab.count(css("{card} .on")) == 14
+  tab.click(css(card))
+  make_drops(tab, "21↑ 25↓")
+  tab.click("Puzzles")
+  expect tab.count(css("{card} .on")) == 6
+}

@@ -1,3 +1,4 @@
+import random
 import test_tabs { css, open_tab, wait }
 import ./helpers { cell, digits, make_drops, margin, text_of }
 
@@ -171,5 +172,75 @@ test "the small picture has the target's cells, and no others" {
   expect tab.count(css(".target .on")) == 6
   for (x, y) in [(51, 11), (41, 21), (1, 31), (31, 31), (11, 41), (21, 41)] {
     expect tab.count(css(".target .on[x='{x}'][y='{y}']")) == 1
+  }
+}
+
+test "each letter chooses its direction, and R restarts and Y redoes" {
+  tab = open_tab("/")
+  tab.click("Sound")
+  for (key, name) in [("w", "up"), ("a", "left"), ("s", "down"), ("d", "right")] {
+    tab.press(key)
+    expect tab.name_of(css(`.compass [aria-pressed="true"]`)) == "Carry {name}"
+  }
+
+  tab.click(cell(0, 0))
+  for (key, drops) in [("r", "0"), ("z", "1"), ("y", "0")] {
+    tab.press(key)
+    expect text_of(tab, "#drops") == drops
+  }
+}
+
+test "a screen reader hears what's left to do, and each cell's parts" {
+  tab = open_tab("/")
+  tab.click("Sound")
+  expect text_of(tab, ".notice") == "3 to light, 5 to clear."
+  tab.press_in(cell(5, 6), "space")
+  expect text_of(tab, ".notice") == "2 to light, 2 to clear."
+  tab.visit("/?puzzle=cat")
+  expect tab.name_of(cell(0, 6)) == "row 1, column 7: dark, falling bend"
+  expect tab.name_of(cell(1, 0)) == "row 2, column 1: lit, in the picture, under glass"
+}
+
+// The drops all go on the bottom row, so the picture is never finished.
+type Press = drop | undo | redo | restart
+
+test "any drops, undos and restarts, even in mid-ripple, leave the total that plain sums do" {
+  set_time_limit(120s)
+  tab = open_tab("/")
+  tab.click("Sound")
+
+  // Each version is a total and its count of drops.
+  var now = (7, 0), earlier = List<(Int, Int)>(), later = List<(Int, Int)>()
+  var rng = random.new(each(0..4))
+  for _ in 0..80 {
+    press = if rng.chance(0.4) { Press.drop } else { Press.all[rng.below(4)] }
+    match press {
+      :drop => {
+        place = rng.below(7)
+        tab.click(cell(5, 6 - place))
+        earlier.push(now)
+        later.clear()
+        now = ((now.0 + 2.pow(place)) % 128, now.1 + 1)
+      }
+      :restart => {
+        tab.press("r")
+        if now.1 == 0 { continue }
+        earlier.push(replace(edit now, (7, 0)))
+        later.clear()
+      }
+      :undo => {
+        tab.press("z")
+        if earlier.pop() is some(version) { later.push(replace(edit now, version)) }
+      }
+      :redo => {
+        tab.press("y")
+        if later.pop() is some(version) { earlier.push(replace(edit now, version)) }
+      }
+    }
+
+    expect text_of(tab, "#drops") == "{now.1}"
+    if rng.chance(0.5) { continue }
+    wait(2s)
+    expect margin(tab, "left") == "54 127 119 62 27 {now.0}"
   }
 }

@@ -26,6 +26,7 @@ test "each pipe is drawn between its own two ends, in a lane and a color of its 
     "M50 350L-50 350L-50 304L750 304L750 250L650 250",
   ]
   for index, route in routes {
+    expect tab.is_visible(css(".pipe-{index}"))
     expect tab.attribute(css(".pipe-{index}"), "d") == route
     expect tab.count(css(".casing[d='{route}']")) == 1
   }
