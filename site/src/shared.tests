@@ -45,3 +45,12 @@ test "a friend's par can be beaten" {
   wait(2s)
   expect text_of(tab, "#verdict") == "Drawn in 1 drop, 1 under par!"
 }
+
+test "the difficulty that's chosen sets the shared puzzle's par" {
+  tab = open_tab("/?gallery")
+  tab.store(:local, "carry-the-one.workshop", "\"{List.filled(7, "0101010").join("-")}.\"")
+  tab.click("Workshop")
+  tab.type("Difficulty", "Tricky")
+  tab.click("Scramble it")
+  expect text_of(tab, "#par") == "5"
+}

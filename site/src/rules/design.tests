@@ -28,3 +28,10 @@ test "a pipe needs two free ends in different rows, and there are at most three"
   expect design.add_pipe(left_of(2), left_of(3)) and design.add_pipe(left_of(4), left_of(5))
   expect not design.add_pipe(left_of(6), right_of(5))
 }
+
+test "a pipe is taken away by either of its ends, and the others stay" {
+  var design = blank()
+  expect design.add_pipe(left_of(0), right_of(1)) and design.add_pipe(left_of(1), left_of(2))
+  design.remove_pipe(each(left_of(0), right_of(1)))
+  expect design.board.layout.pipes.map(pipe => pipe.from) == [left_of(1)]
+}

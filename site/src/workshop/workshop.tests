@@ -87,3 +87,46 @@ test "the motor repeats the last drop, in that drop's direction" {
   tab.click("Stop motor")
   expect margin(tab, "left") == "0 0 0 64 0 0 0"
 }
+
+test "Undo takes back a bend, glass or a pipe, and Redo brings it back" {
+  tab = open_blank()
+  (tool, part) = each(("Bend /", ".bend"), ("Glass", ".glass"), ("Pipe", ".pipe"))
+  use(tab, tool, [(1, 0), (4, 6)])
+  built = tab.count(css(part))
+  tab.press("z")
+  expect tab.count(css(part)) == built - 1 and margin(tab, "left") == "0 0 0 0 0 0 0"
+  tab.press("y")
+  expect tab.count(css(part)) == built
+}
+
+test "the pipe tool says why a pipe can't be laid" {
+  tab = open_blank()
+  for column in [1, 5] {
+    use(tab, "Pipe", [(0, column)])
+    expect text_of(tab, ".notice") == "A pipe starts and ends at the left or right edge."
+  }
+
+  use(tab, "Pipe", [(0, 0), (0, 6)])
+  expect text_of(tab, ".notice") == "A pipe has to lead to another row."
+  use(tab, "Pipe", List.filled_by(7, row => (row, 0)))
+  expect text_of(tab, ".notice") == "There's only room for 3 pipes."
+  expect tab.count(css(".pipe")) == 3
+}
+
+test "the workshop's tape has the sum of the drop that's aimed, or else of the last one" {
+  tab = open_tab("/?workshop")
+  tab.click("Sound")
+  tab.click(cell(6, 6))
+  wait(2s)
+  expect text_of(tab, ".figure") == "1111101 125 | + 0000001 1 | = 1111110 126"
+  tab.hover("Carry up")
+  expect text_of(tab, ".figure") == "1111100 124 | + 0000001 1 | = 1111101 125"
+}
+
+test "a saved board that has a loop, or is the wrong size, gives way to the spiral" {
+  tab = open_tab("/?gallery")
+  looped = "4800000-8400000" + "-0000000".repeat(5)
+  tab.store(:local, "carry-the-one.workshop", "\"{each(looped, "01-10")}.\"")
+  tab.click("Workshop")
+  expect margin(tab, "left") == "127 127 127 119 127 127 124"
+}
