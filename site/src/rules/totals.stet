@@ -107,7 +107,6 @@ pub proof fn a_straight_run_adds(board: Board, lit: Lights, drop: Step) {
     stays_ahead(board, carry.cleared, i)
   }
 
-  if carry.cleared.last() is some(last) { goes_straight(board.layout, drop, last) }
   a_straight_carry_is_addition(board, lit, drop)
 }
 
