@@ -42,6 +42,7 @@ pub fn sums_of(board: Board, lit: Lights, drop: Step) -> List<Sum> {
   carry = add_one(board, lit, drop)
   var sums = List<Sum>(), now = lit, run = start_run(grid, lit, drop, 0)
   for at, step in carry.cleared {
+    invariant identical(now, left_lit(lit, carry.cleared, at))
     invariant every cell: Cell {
       now.has(cell) == is_still_lit(lit, carry.cleared[..at], cell)
     }
@@ -52,7 +53,7 @@ pub fn sums_of(board: Board, lit: Lights, drop: Step) -> List<Sum> {
       is_carrying(run, grid, now, landing.cell)
     }
 
-    invariant identical(now, left_lit(lit, carry.cleared, at))
+    // The finished sums are right, and the run that's still open starts where they end.
     invariant every sum in sums { is_right(board.layout, lit, drop, carry, sum) }
     invariant every sum in sums { sum.ending != :landed }
     invariant every i in 0..sums.size {
@@ -72,6 +73,9 @@ pub fn sums_of(board: Board, lit: Lights, drop: Step) -> List<Sum> {
     spec earlier = now
     now.swap_remove(step.cell)
     proof lighting_adds(grid, now, earlier, run.line, step.cell)
+    proof worth_doubles(board, run.line, step)
+    prove board.layout.next(step)
+      == if at + 1 < carry.cleared.size { some(carry.cleared[at + 1]) } else { carry.landing }
     ending = ending_at(board, run.line, step) else continue
     carried = 2 * worth(run.line.place_of(grid, step.cell))
     sums.push(run.finish(total(grid, now, run.line), carried, ending, at + 1))
@@ -153,4 +157,18 @@ fn ending_at(board: Board, line: Line, step: Step) -> Ending? {
   if step.heading != line.heading { return :bend }
   if board.layout.grid.neighbor(step.cell, step.heading) is not none { return none }
   if board.layout.overflow(step) is none { :drain } else { :pipe }
+}
+
+// A carry that goes straight on comes to the next place of the same line.
+proof fn worth_doubles(board: Board, line: Line, step: Step) {
+  spec grid = board.layout.grid
+
+  require grid.has(step.cell) and line.has(step.cell)
+
+  claim if ending_at(board, line, step) is none {
+    board.layout.next(step) is some(next)
+      and grid.has(next.cell)
+      and line.has(next.cell)
+      and worth(line.place_of(grid, next.cell)) == 2 * worth(line.place_of(grid, step.cell))
+  }
 }
