@@ -1,7 +1,11 @@
-import test_tabs { BrowserTab, open_tab }
+import random
+import test_tabs { BrowserTab, css, open_tab, wait }
 import ../helpers { cell, margin }
 
 with test_tabs
+
+const saved_key = "carry-the-one.workshop"
+const top_row_lit = "\"1111111{"-0000000".repeat(6)}.\""
 
 // With no sound, a test can stay in the simulated browser.
 fn open_to_paint() -> BrowserTab {
@@ -18,4 +22,124 @@ test "a tab that was left open doesn't erase what was painted in another" {
   left_open.click(cell(0, 6))
   left_open.reload()
   expect margin(left_open, "left") == "1 0 127 0 0 0 0"
+}
+
+// A plain model of the workshop. It keeps to the last two cells of the bottom row, and holds their
+// lights and their glass as the bits of two numbers.
+type Version { lights: Int = 0, glass: Int = 0 }
+type Desk { tab: BrowserTab, earlier: List<Version> = [], later: List<Version> = [] }
+type Move = paint | cover | blank | undo | redo | reload
+
+// Makes the move on the page, and returns the board that it should leave.
+fn Desk.make(edit self, move: Move, place: Int, now: Version) -> Version {
+  match move {
+    :paint => {
+      for target in ["Paint", cell(6, 6 - place)] { @tab.click(target) }
+      @change(now, Version { ..now, lights: now.lights ^ (1 << place) })
+    }
+    :cover => {
+      for target in ["Glass", cell(6, 6 - place)] { @tab.click(target) }
+      @change(now, Version { ..now, glass: now.glass ^ (1 << place) })
+    }
+    :blank => {
+      @tab.click("Blank")
+      @change(now, Version {})
+    }
+    :undo => {
+      @tab.press("z")
+      version = @earlier.pop() else return now
+      @later.push(now)
+      version
+    }
+    :redo => {
+      @tab.press("y")
+      version = @later.pop() else return now
+      @earlier.push(now)
+      version
+    }
+    :reload => {
+      @tab.reload()
+      self = Desk { tab: @tab }
+      now
+    }
+  }
+}
+
+fn Desk.change(edit self, from: Version, to: Version) -> Version {
+  if from == to { return to }
+  @earlier.push(from)
+  @later.clear()
+  to
+}
+
+test "two tabs build one board, and Undo takes back only what its own tab did last" {
+  set_time_limit(120s)
+  var desks = [Desk { tab: open_to_paint() }, Desk { tab: open_tab("/?workshop") }]
+  var now = desks[0].make(:reload, 0, Version {}), rng = random.new(each(0..4)), at = 0
+  for _ in 0..100 {
+    if rng.chance(0.15) { at = 1 - at }
+    next = desks[at].make(Move.all[rng.below(Move.all.size)], rng.below(2), now)
+    if replace(edit now, next) != next { desks[1 - at] = Desk { tab: desks[1 - at].tab } }
+    for desk in desks {
+      expect margin(desk.tab, "left") == "0 0 0 0 0 0 {now.lights}"
+      expect desk.tab.count(css(".glass")) == now.glass.count_ones()
+      expect desk.tab.is_disabled("Undo") == desk.earlier.is_empty()
+    }
+  }
+}
+
+test "a tab that slept through another's work keeps it, whatever is pressed next" {
+  tab = open_to_paint()
+  for column in 0..2 { tab.click(cell(0, column)) }
+  tab.press("z")
+  tab.store(:local, saved_key, top_row_lit, is_heard: false)
+  match each("z", "y", "paint", "motor", "blank") {
+    "paint" => tab.click(cell(3, 3))
+    "motor" => tab.click("Run motor")
+    "blank" => {
+      tab.click("Blank")
+      tab.click("Undo")
+    }
+    letter => tab.press(letter)
+  }
+
+  tab.reload()
+  expect margin(tab, "left").starts_with("127 ")
+}
+
+test "a motor stops when its board is changed in another tab" {
+  (counting, painting) = (open_to_paint(), open_tab("/?workshop"))
+  painting.click("Paint")
+  counting.click("Run motor")
+  wait(400ms)
+  painting.click(cell(6, 0))
+  wait(5s)
+  expect counting.is_visible("Run motor") and margin(painting, "left") == "0 0 0 0 0 0 67"
+}
+
+test "the workshop still works while the browser has no room to save" {
+  tab = open_to_paint()
+  tab.set_storage_full(true)
+  for column in 4..7 { tab.click(cell(0, column)) }
+  tab.click("Undo")
+  tab.set_storage_full(false)
+  tab.click(cell(1, 6))
+  tab.reload()
+  expect margin(tab, "left") == "6 1 0 0 0 0 0"
+}
+
+test "a motor that slept through another tab's work stops, and leaves it as it is" {
+  tab = open_to_paint()
+  tab.click("Run motor")
+  tab.store(:local, saved_key, top_row_lit, is_heard: false)
+  wait(1s)
+  tab.reload()
+  expect margin(tab, "left") == "127 0 0 0 0 0 0"
+}
+
+test "only looking at the workshop saves nothing, even over a board that it can't use" {
+  tab = open_tab("/?gallery")
+  tab.store(:local, saved_key, `"01-10."`)
+  tab.click("Workshop")
+  expect tab.stored(:local, saved_key) == `"01-10."`
 }
