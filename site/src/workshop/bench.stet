@@ -24,7 +24,7 @@ pub table Tool | label: Str | guide: Str {
 }
 
 pub helper workbench() {
-  live saved = storage.slot("carry-the-one.workshop", "")
+  live saved = storage.slot("carry-the-one.workshop", "", on.outside_change: take_saved())
   pub var design = restored(@saved.value)
   pub var history = undo.History<Design>.new()
   pub var tool = Tool.drop
@@ -46,7 +46,14 @@ pub helper workbench() {
   task save {
     restart on @design
 
-    @saved.set(design_code(@design))
+    if @design != restored(@saved.value) { @saved.set(design_code(@design)) }
+  }
+
+  // Another tab has changed the board. This tab's Undo would erase that work, so it starts afresh.
+  fn take_saved() {
+    stop_work()
+    @design = restored(@saved.value)
+    @history.clear()
   }
 
   pub fn choose(chosen: Tool) {
@@ -78,8 +85,14 @@ pub helper workbench() {
     run_motor()
   }
 
-  // Stops the machine, and forgets anything that was half done.
+  // Every change begins with this. A tab that was asleep hasn't heard what the others have saved.
   fn settle() {
+    @saved.read_again()
+    stop_work()
+  }
+
+  // Stops the machine, and forgets anything that was half done.
+  fn stop_work() {
     @rolling.cut_short()
     run_motor.stop()
     @loose_end = none
@@ -89,8 +102,9 @@ pub helper workbench() {
   }
 
   pub fn press(step: Step) {
-    (before, first_end) = (@design, @loose_end)
+    first_end = @loose_end
     settle()
+    before = @design
     use_tool(step, first_end) catch Loop(found) {
       @refused = found
       @notice = "That would let a carry circle forever, so the board stays as it was."
@@ -133,6 +147,10 @@ pub helper workbench() {
 
       // A long ripple is the best part, so the next drop waits for it.
       while @rolling.is_carrying { await sleep(motor_pause) }
+
+      // If another tab has saved meanwhile, this stops the motor.
+      @saved.read_again()
+      if not @is_motor_on { return }
     }
   }
 

@@ -88,7 +88,7 @@ test "two tabs build one board, and Undo takes back only what its own tab did la
   }
 }
 
-test "a tab that slept through another's work keeps it, whatever is pressed next" {
+test "a tab that slept through another's work keeps it, whatever is pressed and undone" {
   tab = open_to_paint()
   for column in 0..2 { tab.click(cell(0, column)) }
   tab.press("z")
@@ -96,15 +96,13 @@ test "a tab that slept through another's work keeps it, whatever is pressed next
   match each("z", "y", "paint", "motor", "blank") {
     "paint" => tab.click(cell(3, 3))
     "motor" => tab.click("Run motor")
-    "blank" => {
-      tab.click("Blank")
-      tab.click("Undo")
-    }
+    "blank" => tab.click("Blank")
     letter => tab.press(letter)
   }
 
+  tab.press("z")
   tab.reload()
-  expect margin(tab, "left").starts_with("127 ")
+  expect margin(tab, "left") == "127 0 0 0 0 0 0"
 }
 
 test "a motor stops when its board is changed in another tab" {
