@@ -141,3 +141,16 @@ test "only looking at the workshop saves nothing, even over a board that it can'
   tab.click("Workshop")
   expect tab.stored(:local, saved_key) == `"01-10."`
 }
+
+test "a picture that the motor has counted over can be undone after trying it as a puzzle" {
+  tab = open_to_paint()
+  for column in 4..7 { tab.click(cell(6, column)) }
+  tab.type("Name", "Three dots")
+  tab.type("Difficulty", "Tricky")
+  tab.click("Run motor")
+  tab.click("Scramble it")
+  tab.back()
+  tab.press("z")
+  expect margin(tab, "left") == "0 0 0 0 0 0 7"
+  expect (tab.value("Name"), tab.value("Difficulty")) == ("Three dots", "tricky")
+}
