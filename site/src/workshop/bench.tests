@@ -28,7 +28,7 @@ test "a tab that was left open doesn't erase what was painted in another" {
 // lights and their glass as the bits of two numbers.
 type Version { lights: Int = 0, glass: Int = 0 }
 type Desk { tab: BrowserTab, earlier: List<Version> = [], later: List<Version> = [] }
-type Move = paint | cover | blank | undo | redo | reload
+type Move = paint | cover | blank | undo | redo | look_away | reload
 
 // Makes the move on the page, and returns the board that it should leave.
 fn Desk.make(edit self, move: Move, place: Int, now: Version) -> Version {
@@ -56,6 +56,11 @@ fn Desk.make(edit self, move: Move, place: Int, now: Version) -> Version {
       version = @later.pop() else return now
       @earlier.push(now)
       version
+    }
+    :look_away => {
+      @tab.click(["Puzzles", "Carry the One"][place])
+      if place == 0 { @tab.click("Workshop") } else { @tab.back() }
+      now
     }
     :reload => {
       @tab.reload()
