@@ -92,7 +92,7 @@ pub helper workbench() {
   }
 
   // Stops the machine, and forgets anything that was half done.
-  fn stop_work() {
+  pub fn stop_work() {
     @rolling.cut_short()
     run_motor.stop()
     @loose_end = none

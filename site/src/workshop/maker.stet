@@ -5,10 +5,11 @@ import ../rules/design { Design }
 import ../rules/lucky { Difficulty, puzzle_from }
 import ../shared { longest_title }
 
-pub view PuzzleMaker(design: Design) {
-  var title = ""
-  var difficulty = Difficulty.gentle
+// These outlast the screen, for someone who tries their puzzle and comes back to change it.
+var title = ""
+var difficulty = Difficulty.gentle
 
+pub view PuzzleMaker(design: Design) {
   // The design that no puzzle could be made of. The complaint goes once that has been changed.
   var hopeless: Design? = none
 

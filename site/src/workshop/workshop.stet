@@ -19,8 +19,10 @@ import ../tool_button { ToolButton }
 import ./bench { Tool, workbench }
 import ./maker { PuzzleMaker }
 
+// This outlasts the screen, so that Undo still works after a look at another.
+live bench = workbench()
+
 pub view Workshop() {
-  live bench = workbench()
   var listener = shortcuts.Listener()
   var heading = Direction.left
   var aim: Cell? = none
@@ -38,6 +40,11 @@ pub view Workshop() {
     sums_of(@bench.design.board, @bench.design.lit, drop)
   } else {
     @bench.last_sums
+  }
+
+  task stop_on_leaving {
+    on_exit(() => @bench.stop_work())
+    await sleep(forever)
   }
 
   fn hear_key(event: KeyEvent) {
