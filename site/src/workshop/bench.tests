@@ -159,3 +159,10 @@ test "a picture that the motor has counted over can be undone after trying it as
   expect margin(tab, "left") == "0 0 0 0 0 0 7"
   expect (tab.value("Name"), tab.value("Difficulty")) == ("Three dots", "tricky")
 }
+
+test "a motor that glass keeps from starting costs no Undo, and keeps what can be redone" {
+  tab = open_to_paint()
+  for target in ["Glass", cell(6, 6), cell(1, 1), "Undo", "Run motor"] { tab.click(target) }
+  tab.press("y")
+  expect tab.count(css(".glass")) == 2
+}
