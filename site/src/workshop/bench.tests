@@ -24,11 +24,11 @@ test "a tab that was left open doesn't erase what was painted in another" {
   expect margin(left_open, "left") == "1 0 127 0 0 0 0"
 }
 
-// A plain model of the workshop. It keeps to the last two cells of the bottom row, and holds their
-// lights and their glass as the bits of two numbers.
+// A plain model of the workshop. It presses only the last two cells of the bottom row, and holds
+// that row's lights and its glass as the bits of two numbers.
 type Version { lights: Int = 0, glass: Int = 0 }
 type Desk { tab: BrowserTab, earlier: List<Version> = [], later: List<Version> = [] }
-type Move = paint | cover | blank | undo | redo | look_away | reload
+type Move = paint | cover | drop | motor | blank | undo | redo | look_away | reload
 
 // Makes the move on the page, and returns the board that it should leave.
 fn Desk.make(edit self, move: Move, place: Int, now: Version) -> Version {
@@ -40,6 +40,15 @@ fn Desk.make(edit self, move: Move, place: Int, now: Version) -> Version {
     :cover => {
       for target in ["Glass", cell(6, 6 - place)] { @tab.click(target) }
       @change(now, Version { ..now, glass: now.glass ^ (1 << place) })
+    }
+    :drop | :motor => {
+      targets = if move == :drop { ["Drop", cell(6, 6)] } else { ["Run motor", "Paint"] }
+      for target in targets { @tab.click(target) }
+      wait(2s)
+
+      // Each adds one in the corner, unless there's glass. Choosing a tool has stopped the motor.
+      if now.glass & 1 == 1 { return now }
+      @change(now, Version { ..now, lights: now.lights + 1 })
     }
     :blank => {
       @tab.click("Blank")
