@@ -81,8 +81,11 @@ pub helper workbench() {
     was_on = @is_motor_on
     choose(:drop)
     if was_on { return }
-    @history.record(@design)
+
+    // The motor makes its first drop at once, unless there's glass in the way.
+    before = @design
     run_motor()
+    if @design != before { @history.record(before) }
   }
 
   // Every change begins with this. A tab that was asleep hasn't heard what the others have saved.
