@@ -175,3 +175,9 @@ test "a motor that glass keeps from starting costs no Undo, and keeps what can b
   tab.press("y")
   expect tab.count(css(".glass")) == 2
 }
+
+test "work that's undone by mistake can be brought back with no keyboard" {
+  tab = open_to_paint()
+  for target in [cell(0, 6), "Undo", "Redo"] { tab.click(target) }
+  expect margin(tab, "left") == "1 0 0 0 0 0 0"
+}
