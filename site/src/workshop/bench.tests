@@ -30,7 +30,8 @@ type Version { lights: Int = 0, glass: Int = 0 }
 type Desk { tab: BrowserTab, earlier: List<Version> = [], later: List<Version> = [] }
 type Move = paint | cover | drop | motor | blank | undo | redo | look_away | reload
 
-// Makes the move on the page, and returns the board that it should leave.
+// Makes the move on the page, and returns the board that it should leave. `place` is 0 or 1, and
+// chooses between two cells, or two ways to do the same thing.
 fn Desk.make(edit self, move: Move, place: Int, now: Version) -> Version {
   match move {
     :paint => {
@@ -55,13 +56,13 @@ fn Desk.make(edit self, move: Move, place: Int, now: Version) -> Version {
       @change(now, Version {})
     }
     :undo => {
-      @tab.press("z")
+      if place == 0 and @tab.is_enabled("Undo") { @tab.click("Undo") } else { @tab.press("z") }
       version = @earlier.pop() else return now
       @later.push(now)
       version
     }
     :redo => {
-      @tab.press("y")
+      if place == 0 and @tab.is_enabled("Redo") { @tab.click("Redo") } else { @tab.press("y") }
       version = @later.pop() else return now
       @earlier.push(now)
       version
@@ -98,6 +99,7 @@ test "two tabs build one board, and Undo takes back only what its own tab did la
       expect margin(desk.tab, "left") == "0 0 0 0 0 0 {now.lights}"
       expect desk.tab.count(css(".glass")) == now.glass.count_ones()
       expect desk.tab.is_disabled("Undo") == desk.earlier.is_empty()
+      expect desk.tab.is_disabled("Redo") == desk.later.is_empty()
     }
   }
 }
