@@ -25,3 +25,18 @@ test "the tape follows a carry that crosses its own path" {
   expect text_of(tab, ".sum h3") == "Row 2 ← | Column 1 ↑ | Row 1 → | Column 2 ↓"
   expect tab.texts(css(".sum p")).last() == "4 + 2 = 6"
 }
+
+test "the tape says so when a bend turns a carry straight down a drain" {
+  tab = open_tab("/?puzzle=music")
+  tab.click("Carry down")
+  tab.hover(cell(0, 0))
+  expect text_of(tab, ".remark") == "8 goes round the bend and down the drain, leaving 48"
+}
+
+test "and when one turns it straight into a pipe" {
+  tab = open_tab("/?shared=90-10-00.0l2l.1-21l")
+  tab.click("Carry up")
+  tab.hover(cell(1, 0))
+  expect text_of(tab, ".sum h3") == "Column 1 ↑ | Row 3 →"
+  expect text_of(tab, ".remark") == "8 goes round the bend and into the pipe, leaving 0"
+}
