@@ -36,6 +36,7 @@ pub fn sums_of(board: Board, lit: Lights, drop: Step) -> List<Sum> {
   }
 
   claim (result.last()?.ending == :landed) == (made.landing is not none)
+  claim (result.last()?.ending == :drain) == (made.landing is none)
   claim every sum in result { is_right(board.layout, lit, drop, made, sum) }
 
   grid = board.layout.grid
@@ -128,11 +129,13 @@ spec fn is_right(layout: Layout, lit: Lights, drop: Step, carry: Carry, sum: Sum
     and leaves_by(layout, carry.cleared[sum.to - 1], sum.ending)
 }
 
+// At most one ending fits a step, so no pipe or drain can go unnamed.
 spec fn leaves_by(layout: Layout, step: Step, ending: Ending) -> Bool {
+  is_off_the_edge = layout.grid.neighbor(step.cell, step.heading) is none
   match ending {
     :landed => false
-    :bend => layout.bends.has(step.cell)
-    :pipe => layout.grid.neighbor(step.cell, step.heading) is none and layout.next(step) is not none
+    :bend => layout.bends.has(step.cell) and not is_off_the_edge
+    :pipe => is_off_the_edge and layout.next(step) is not none
     :drain => layout.next(step) is none
   }
 }
