@@ -124,7 +124,11 @@ view Buttons(bench: workbench) {
     <ToolButton label="Undo" disabled={not bench.history.can_undo()} on.click={bench.step_back()}>
       <Icon name={icons.undo_2}/>
     </ToolButton>
-    <ToolButton label="Redo" disabled={not bench.history.can_redo()} on.click={bench.step_forward()}>
+    <ToolButton
+      label="Redo"
+      disabled={not bench.history.can_redo()}
+      on.click={bench.step_forward()}
+    >
       <Icon name={icons.redo_2}/>
     </ToolButton>
     <button class="primary" on.click={bench.toggle_motor()}>
