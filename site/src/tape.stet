@@ -44,11 +44,12 @@ fn name_of(line: Line) -> Text {
 }
 
 fn remark_on(sum: Sum) -> Text? {
+  turn = if sum.is_turned { "round the bend and " } else { "" }
   way_out = match sum.ending {
     :landed => return none
     :bend => "round the bend"
-    :pipe => "into the pipe"
-    :drain => "down the drain"
+    :pipe => "{turn}into the pipe"
+    :drain => "{turn}down the drain"
   }
 
   "{sum.carried} goes {way_out}, leaving {sum.after}"

@@ -9,6 +9,7 @@ pub type Ending = landed | bend | pipe | drain
 
 // `before` and `after` are the line's total as the carry enters the run and as it leaves or lands.
 // `carried` is the worth of the bit that left. The run has the cleared steps in `from..to`.
+// A bend at the edge can turn a carry straight into a pipe or a drain, which is then its ending.
 pub data Sum {
   line: Line,
   before: Int,
@@ -16,6 +17,7 @@ pub data Sum {
   after: Int,
   carried: Int,
   ending: Ending,
+  is_turned: Bool,
   from: Size,
   to: Size,
 }
@@ -79,13 +81,14 @@ pub fn sums_of(board: Board, lit: Lights, drop: Step) -> List<Sum> {
       == if at + 1 < carry.cleared.size { some(carry.cleared[at + 1]) } else { carry.landing }
     ending = ending_at(board, run.line, step) else continue
     carried = 2 * worth(run.line.place_of(grid, step.cell))
-    sums.push(run.finish(total(grid, now, run.line), carried, ending, at + 1))
+    is_turned = step.heading != run.line.heading
+    sums.push(run.finish(total(grid, now, run.line), carried, ending, is_turned, at + 1))
     if board.layout.arrival(step) is some(entry) { run = start_run(grid, now, entry, at + 1) }
   }
 
   if carry.landing is some(landing) {
     proof lighting_adds(grid, now, carry.after, run.line, landing.cell)
-    sums.push(run.finish(total(grid, carry.after, run.line), 0, :landed, carry.cleared.size))
+    sums.push(run.finish(total(grid, carry.after, run.line), 0, :landed, false, carry.cleared.size))
   }
 
   sums
@@ -121,12 +124,13 @@ spec fn is_right(layout: Layout, lit: Lights, drop: Step, carry: Carry, sum: Sum
   }
 
   if sum.ending == :landed {
-    return sum.after == total(layout.grid, carry.after, sum.line)
+    return sum.after == total(layout.grid, carry.after, sum.line) and not sum.is_turned
   }
 
   sum.from < sum.to
     and sum.after == total(layout.grid, left_lit(lit, carry.cleared, sum.to), sum.line)
     and leaves_by(layout, carry.cleared[sum.to - 1], sum.ending)
+    and (not sum.is_turned or layout.bends.has(carry.cleared[sum.to - 1].cell))
 }
 
 // At most one ending fits a step, so no pipe or drain can go unnamed.
@@ -151,15 +155,27 @@ fn start_run(grid: Grid, lit: Lights, entry: Step, from: Size) -> Run {
   Run { line, before: total(grid, lit, line), added: worth(line.place_of(grid, entry.cell)), from }
 }
 
-fn Run.finish(self, after: Int, carried: Int, ending: Ending, to: Size) -> Sum {
-  Sum { line: @line, before: @before, added: @added, after, carried, ending, from: @from, to }
+fn Run.finish(self, after: Int, carried: Int, ending: Ending, is_turned: Bool, to: Size) -> Sum {
+  Sum {
+    line: @line,
+    before: @before,
+    added: @added,
+    after,
+    carried,
+    ending,
+    is_turned,
+    from: @from,
+    to,
+  }
 }
 
 // Why a carry leaves its line at this step, or none if it goes straight on.
 fn ending_at(board: Board, line: Line, step: Step) -> Ending? {
-  if step.heading != line.heading { return :bend }
-  if board.layout.grid.neighbor(step.cell, step.heading) is not none { return none }
-  if board.layout.overflow(step) is none { :drain } else { :pipe }
+  if board.layout.grid.neighbor(step.cell, step.heading) is none {
+    return if board.layout.overflow(step) is none { :drain } else { :pipe }
+  }
+
+  if step.heading != line.heading { :bend } else { none }
 }
 
 // A carry that goes straight on comes to the next place of the same line.

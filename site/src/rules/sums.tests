@@ -5,7 +5,10 @@ import ./layout { Layout, Pipe }
 import ./sketch { left_of, lights, right_of }
 
 fn figures(sums: [Sum]) -> List<Text> {
-  sums.map(sum => "{sum.before}+{sum.added}={sum.after}+{sum.carried} {sum.ending.name}")
+  sums.map(sum => {
+    turn = if sum.is_turned and sum.ending != :bend { "bend " } else { "" }
+    "{sum.before}+{sum.added}={sum.after}+{sum.carried} {turn}{sum.ending.name}"
+  })
 }
 
 test "a straight carry is one sum" {
@@ -35,7 +38,7 @@ test "a carry that lands on a dark bend hasn't turned, so it's one sum" {
 
 test "a bend at the edge that turns a carry straight into a drain starts no new sum" {
   sums = sums_of(board_of(`\.`), lights("##"), step_at(0, 1, :left))
-  expect figures(sums) == ["3+1=0+4 bend"]
+  expect figures(sums) == ["3+1=0+4 bend drain"]
 }
 
 // A plain model of the machine, written from README.md. It calls none of the real rules, and it
@@ -75,6 +78,10 @@ fn Walker.onward(self, layout: Layout) -> Walker? {
   none
 }
 
+fn Walker.way_out(self, layout: Layout) -> Text {
+  if @onward(layout) is none { "drain" } else { "pipe" }
+}
+
 fn plain_figures(layout: Layout, edit lit: Lights, start: Walker) -> List<Text> {
   grid = layout.grid
   var tape = List<Text>(), at = start, is_first_cell = true
@@ -88,11 +95,11 @@ fn plain_figures(layout: Layout, edit lit: Lights, start: Walker) -> List<Text> 
       if layout.bends.get(at.cell()) is some(bend) and not is_first_cell {
         sign = if bend == :rising { -1 } else { 1 }
         at = Walker { ..at, dx: sign * at.dy, dy: sign * at.dx }
-        ending = "bend"
+        ending = if at.moved(1).is_on(grid) { "bend" } else { "bend {at.way_out(layout)}" }
       } else if at.moved(1).is_on(grid) {
         at = at.moved(1)
       } else {
-        ending = if at.onward(layout) is none { "drain" } else { "pipe" }
+        ending = at.way_out(layout)
       }
 
       is_first_cell = false
