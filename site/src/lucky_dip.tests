@@ -27,3 +27,8 @@ test "a lucky link opens the puzzle that it always has, glass and all" {
   expect digits(tab, 7) == "1110100 1111111 0101011 1101011 1101010 1111110"
   expect [".bend", ".pipe", ".glass"].map(part => tab.count(css(part))) == [6, 3, 5]
 }
+
+test "a lucky link that has picked up a full stop isn't swapped for another puzzle" {
+  tab = open_tab("/?lucky=tricky&number=12.")
+  expect text_of(tab, "h1") == "That doesn't add up"
+}
