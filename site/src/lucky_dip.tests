@@ -32,3 +32,13 @@ test "a lucky link that has picked up a full stop isn't swapped for another puzz
   tab = open_tab("/?lucky=tricky&number=12.")
   expect text_of(tab, "h1") == "That doesn't add up"
 }
+
+test "a lucky link opens the puzzle that it names, or says that it's damaged, and is left as it is" {
+  (name, number) = (each("gentle", "gent", "gentle)", ""), each("7", "-7", "7)", "seven", ""))
+  address = "/?lucky={name}&number={number}"
+  tab = open_tab(address)
+  is_whole = name == "gentle" and number is "7" | "-7"
+  expect text_of(tab, ".brief header p") == if is_whole { "Gentle · No. {number}" } else { "" }
+  expect tab.has_text(css("main"), "This link is damaged.") == not is_whole
+  expect tab.address() == address
+}
