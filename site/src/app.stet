@@ -4,7 +4,7 @@ import site
 import ./campaign { LevelScreen, Resume }
 import ./gallery { Gallery }
 import ./lucky_dip { LuckyDip }
-import ./no_puzzle { NoPuzzle }
+import ./no_puzzle { NoPuzzle, damaged_link }
 import ./rules/levels
 import ./rules/lucky { Difficulty }
 import ./shared { SharedPuzzle }
@@ -19,8 +19,12 @@ view Page() {
     } else {
       <NoPuzzle reason="There's no puzzle by that name."/>
     }
-  } else if Difficulty.from_name(router.query("lucky") else "") is some(difficulty) {
-    <LuckyDip key={difficulty} difficulty={difficulty}/>
+  } else if router.query("lucky") is some(name) {
+    if Difficulty.from_name(name) is some(difficulty) {
+      <LuckyDip key={difficulty} difficulty={difficulty}/>
+    } else {
+      <NoPuzzle reason={damaged_link}/>
+    }
   } else if router.query("shared") is some(code) {
     <SharedPuzzle key={code} title={router.query("title") else ""} code={code}/>
   } else if router.query("workshop") is not none {

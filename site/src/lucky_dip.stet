@@ -1,20 +1,22 @@
 // An endless supply of puzzles. Each has its number in its address, so it can be sent to a friend.
 import router
-import ./no_puzzle { NoPuzzle }
+import ./no_puzzle { NoPuzzle, damaged_link }
 import ./play { Play }
 import ./rules/lucky { Difficulty, lucky_puzzle }
 
 pub view LuckyDip(difficulty: Difficulty) {
-  live number = (router.query("number") else "").to_int()
+  live asked_for = router.query("number")
 
   task choose_number {
-    run while @number is none
+    run while @asked_for is none
 
     router.replace(random_address(difficulty))
   }
 
-  if @number is some(number) {
+  if @asked_for?.to_int() is some(number) {
     <LuckyPuzzle key={number} difficulty={difficulty} number={number}/>
+  } else if @asked_for is not none {
+    <NoPuzzle reason={damaged_link}/>
   }
 }
 

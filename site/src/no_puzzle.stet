@@ -1,5 +1,7 @@
 import ./frame { Frame }
 
+pub const damaged_link = "This link is damaged. It may have been cut short."
+
 pub view NoPuzzle(reason: Str) {
   <Frame title="No such puzzle">
     <main class="flow narrow">

@@ -1,5 +1,5 @@
 // A puzzle that someone made in the workshop. All of it is in the address.
-import ./no_puzzle { NoPuzzle }
+import ./no_puzzle { NoPuzzle, damaged_link }
 import ./play { Play }
 import ./rules/codes { Unusable, read_puzzle }
 import ./rules/puzzle { Puzzle }
@@ -20,7 +20,7 @@ pub view SharedPuzzle(title: Str, code: Str) {
         <a class="button primary" href="?workshop" autofocus>"Make your own"</a>
       </Play>
     }
-    :refused(:garbled) => <NoPuzzle reason="This link is damaged. It may have been cut short."/>
+    :refused(:garbled) => <NoPuzzle reason={damaged_link}/>
     :refused(
       :has_loop
     ) => <NoPuzzle reason="A carry could circle forever on this board, so it can't be played."/>
