@@ -4,6 +4,7 @@ import ./grid { Cell, Lights }
 import ./layout { Step }
 import ./puzzle { Puzzle, can_drop_on, drawing, replay }
 import ./sums { Sum, sums_of }
+import ./totals { total }
 
 pub type Game {
   pub readonly puzzle: Puzzle,
@@ -35,7 +36,9 @@ pub fn Game.allows(self, cell: Cell) -> Bool {
 
 // A drop on glass, or on a finished picture, is refused and costs nothing.
 pub fn Game.drop(edit self, step: Step) -> Carry? {
-  claim (result is none) == (old @is_solved() or not can_drop_on(@puzzle.board, step.cell))
+  spec layout = old @puzzle.board.layout
+  claim (result is none)
+    == (old @is_solved() or layout.glass.has(step.cell) or not layout.grid.has(step.cell))
   claim if result is none { identical(self, old self) } else { @drops == old @drops + [step] }
   claim identical(@puzzle, old @puzzle)
   claim if result is some(carry) { identical(carry, add_one(@puzzle.board, old @lit, step)) }
@@ -65,6 +68,13 @@ pub fn Game.go_back_to(edit self, drops: Size) {
 }
 
 pub fn Game.last_sums(self) -> List<Sum> {
+  claim result.is_empty() == @drops.is_empty()
+
+  // A carry that landed ends at the total that's in the margin now.
+  claim if result.last() is some(sum) and sum.ending == :landed {
+    sum.after == total(@puzzle.grid(), @lit, sum.line)
+  }
+
   last = @drops.last() else return []
   sums_of(@puzzle.board, @lit_after(@drops.size - 1), last)
 }

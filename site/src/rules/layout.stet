@@ -45,7 +45,9 @@ pub spec fn Layout.are_pipes_on_grid(self) -> Bool {
 // Returns false unless the ends are free and in different rows, and there's room for another pipe.
 pub fn Layout.add_pipe(edit self, from: RowEnd, to: RowEnd) -> Bool {
   claim if (old self).are_pipes_on_grid() { @are_pipes_on_grid() }
-  claim if (old self).has_pipe_at(from) or (old self).has_pipe_at(to) { not result }
+  spec is_taken = (old self).has_pipe_at(from) or (old self).has_pipe_at(to)
+  spec joins_rows = from.row != to.row and max(from.row, to.row) < old @grid.height
+  claim result == (joins_rows and not is_taken and old @pipes.size < max_pipes)
   claim if result { @pipes == old @pipes + [Pipe { from, to }] } else { identical(self, old self) }
 
   are_free = [from, to].all(end => end.row < @grid.height and @other_end(end) is none)
@@ -55,7 +57,13 @@ pub fn Layout.add_pipe(edit self, from: RowEnd, to: RowEnd) -> Bool {
 }
 
 pub fn Layout.other_end(self, end: RowEnd) -> RowEnd? {
+  claim (result is not none) == @has_pipe_at(end)
   claim if result is some(other) { other.row != end.row }
+  claim if result is some(other) {
+    any pipe in @pipes {
+      (pipe.from, pipe.to) == (end, other) or (pipe.to, pipe.from) == (end, other)
+    }
+  }
 
   pipe = try @pipes.first_where(it => it.from == end or it.to == end)
   if pipe.from == end { pipe.to } else { pipe.from }
