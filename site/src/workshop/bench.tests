@@ -183,3 +183,51 @@ test "work that's undone by mistake can be brought back with no keyboard" {
   for target in [cell(0, 6), "Undo", "Redo"] { tab.click(target) }
   expect margin(tab, "left") == "1 0 0 0 0 0 0"
 }
+
+const my_picture = "64 0 0 8 0 0 2"
+const nothing_lit = "0 0 0 0 0 0 0"
+
+fn paint_my_picture() -> BrowserTab {
+  tab = open_to_paint()
+  for target in [cell(0, 0), cell(3, 3), cell(6, 5)] { tab.click(target) }
+  tab
+}
+
+fn totals_after(tab: BrowserTab, target: Str) -> Text {
+  tab.click(target)
+  margin(tab, "left")
+}
+
+test "a motor's run is one step to undo, even if a reload ends it" {
+  tab = paint_my_picture()
+  tab.click("Run motor")
+  wait(2s)
+  expect tab.is_visible("Stop motor")
+  tab.reload()
+  expect tab.is_visible("Run motor") and margin(tab, "left") != my_picture
+  expect tab.is_enabled("Undo")
+  expect totals_after(tab, "Undo") == my_picture
+  expect totals_after(tab, "Undo") == "64 0 0 8 0 0 0"
+  tab.reload()
+  expect totals_after(tab, "Redo") == my_picture
+}
+
+test "Blank and Spiral can be undone after a reload, and a new change ends Redo for good" {
+  tab = paint_my_picture()
+  for label in ["Blank", "Spiral"] { tab.click(label) }
+  tab.reload()
+  expect tab.is_enabled("Undo")
+  expect totals_after(tab, "Undo") == nothing_lit
+  expect totals_after(tab, "Undo") == my_picture
+  for target in ["Paint", cell(1, 6)] { tab.click(target) }
+  tab.reload()
+  expect margin(tab, "left") == "64 1 0 8 0 0 2" and tab.is_disabled("Redo")
+}
+
+test "Undo and Redo work on the latest change, whichever tab made it" {
+  (first, second) = (paint_my_picture(), open_tab("/?workshop"))
+  second.click("Blank")
+  expect first.is_enabled("Undo")
+  expect totals_after(first, "Undo") == my_picture and margin(second, "left") == my_picture
+  expect totals_after(second, "Redo") == nothing_lit and margin(first, "left") == nothing_lit
+}
