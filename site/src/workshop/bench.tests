@@ -25,56 +25,57 @@ test "a tab that was left open doesn't erase what was painted in another" {
 }
 
 // A plain model of the workshop. It presses only the last two cells of the bottom row, and holds
-// that row's lights and its glass as the bits of two numbers.
+// that row's lights and its glass as the bits of two numbers. It has one board and one Undo,
+// however many tabs there are.
 type Version { lights: Int = 0, glass: Int = 0 }
-type Desk { tab: BrowserTab, earlier: List<Version> = [], later: List<Version> = [] }
+type Desk { earlier: List<Version> = [], later: List<Version> = [] }
 type Move = paint | cover | drop | motor | blank | undo | redo | look_away | reload
 
 // Makes the move on the page, and returns the board that it should leave. `place` is 0 or 1, and
 // chooses between two cells, or two ways to do the same thing.
-fn Desk.make(edit self, move: Move, place: Int, now: Version) -> Version {
+fn Desk.make(edit self, tab: BrowserTab, move: Move, place: Int, now: Version) -> Version {
   match move {
     :paint => {
-      for target in ["Paint", cell(6, 6 - place)] { @tab.click(target) }
+      for target in ["Paint", cell(6, 6 - place)] { tab.click(target) }
       @change(now, Version { ..now, lights: now.lights ^ (1 << place) })
     }
     :cover => {
-      for target in ["Glass", cell(6, 6 - place)] { @tab.click(target) }
+      for target in ["Glass", cell(6, 6 - place)] { tab.click(target) }
       @change(now, Version { ..now, glass: now.glass ^ (1 << place) })
     }
     :drop | :motor => {
-      targets = if move == :drop { ["Drop", cell(6, 6)] } else { ["Run motor", "Paint"] }
-      for target in targets { @tab.click(target) }
+      tab.click("Drop")
+      if move == :drop { tab.click(cell(6, 6)) } else { tab.click("Run motor") }
+      if place == 0 { tab.click("Paint") } else { tab.reload() }
       wait(2s)
 
-      // Each adds one in the corner, unless there's glass. Choosing a tool has stopped the motor.
+      // Each adds one in the corner, unless there's glass. A new tool or a reload stops the motor.
       if now.glass & 1 == 1 { return now }
       @change(now, Version { ..now, lights: now.lights + 1 })
     }
     :blank => {
-      @tab.click("Blank")
+      tab.click("Blank")
       @change(now, Version {})
     }
     :undo => {
-      if place == 0 and @tab.is_enabled("Undo") { @tab.click("Undo") } else { @tab.press("z") }
+      if place == 0 and tab.is_enabled("Undo") { tab.click("Undo") } else { tab.press("z") }
       version = @earlier.pop() else return now
       @later.push(now)
       version
     }
     :redo => {
-      if place == 0 and @tab.is_enabled("Redo") { @tab.click("Redo") } else { @tab.press("y") }
+      if place == 0 and tab.is_enabled("Redo") { tab.click("Redo") } else { tab.press("y") }
       version = @later.pop() else return now
       @earlier.push(now)
       version
     }
     :look_away => {
-      @tab.click(["Puzzles", "Carry the One"][place])
-      if place == 0 { @tab.click("Workshop") } else { @tab.back() }
+      tab.click(["Puzzles", "Carry the One"][place])
+      if place == 0 { tab.click("Workshop") } else { tab.back() }
       now
     }
     :reload => {
-      @tab.reload()
-      self = Desk { tab: @tab }
+      tab.reload()
       now
     }
   }
@@ -87,19 +88,41 @@ fn Desk.change(edit self, from: Version, to: Version) -> Version {
   to
 }
 
-test "two tabs build one board, and Undo takes back only what its own tab did last" {
+test "two tabs share one board and one Undo, which no reload changes" {
   set_time_limit(120s)
-  var desks = [Desk { tab: open_to_paint() }, Desk { tab: open_tab("/?workshop") }]
-  var now = desks[0].make(:reload, 0, Version {}), rng = random.new(each(0..4)), at = 0
+  tabs = [open_to_paint(), open_tab("/?workshop")]
+
+  // The model can't show the spiral, so only the blank board is kept from before.
+  for key in tabs[0].stored_keys(:local) {
+    if key != saved_key and key.starts_with(saved_key) { tabs[0].store(:local, key, none) }
+  }
+
+  for tab in tabs { tab.reload() }
+  var desk = Desk {}, now = Version {}, rng = random.new(each(0..4)), at = 0
   for _ in 0..100 {
     if rng.chance(0.15) { at = 1 - at }
-    next = desks[at].make(Move.all[rng.below(Move.all.size)], rng.below(2), now)
-    if replace(edit now, next) != next { desks[1 - at] = Desk { tab: desks[1 - at].tab } }
-    for desk in desks {
-      expect margin(desk.tab, "left") == "0 0 0 0 0 0 {now.lights}"
-      expect desk.tab.count(css(".glass")) == now.glass.count_ones()
-      expect desk.tab.is_disabled("Undo") == desk.earlier.is_empty()
-      expect desk.tab.is_disabled("Redo") == desk.later.is_empty()
+    now = desk.make(tabs[at], Move.all[rng.below(Move.all.size)], rng.below(2), now)
+    for tab in tabs {
+      expect margin(tab, "left") == "0 0 0 0 0 0 {now.lights}"
+      expect tab.count(css(".glass")) == now.glass.count_ones()
+      expect tab.is_disabled("Undo") == desk.earlier.is_empty()
+      expect tab.is_disabled("Redo") == desk.later.is_empty()
+    }
+  }
+}
+
+test "sixty steps are all undone and redone, wherever the reloads and changes of tab fall" {
+  set_time_limit(120s)
+  tabs = [open_to_paint(), open_tab("/?workshop")]
+  tabs[0].click("Drop")
+  var rng = random.new(each(0..2)), count = 0
+  for (target, change) in [(cell(6, 6), 1), ("Undo", -1), ("Redo", 1)] {
+    for _ in 0..60 {
+      at = rng.below(2)
+      if rng.chance(0.1) { tabs[at].reload() }
+      tabs[at].click(target)
+      count += change
+      expect margin(tabs[1 - at], "left") == "0 0 0 0 0 0 {count}"
     }
   }
 }
