@@ -1,12 +1,12 @@
 // The workshop's state, and what each of its tools does.
 import storage
-import extra/undo
 import ../ripple { ripple }
 import ../rules/board { Loop }
 import ../rules/carry { add_one }
-import ../rules/codes { Unusable, design_code, read_design }
-import ../rules/design { Design, full_grid, spiral }
+import ../rules/codes { design_code }
+import ../rules/design { Design, full_grid }
 import ../rules/grid { Cell, max_side }
+import ../rules/history { History, Saved, read_saved, restored, saved_text }
 import ../rules/layout { RowEnd, Step, max_pipes }
 import ../rules/puzzle { can_drop_on }
 import ../rules/sums { Sum, sums_of }
@@ -24,9 +24,16 @@ pub table Tool | label: Str | guide: Str {
 }
 
 pub helper workbench() {
-  live saved = storage.slot("carry-the-one.workshop", "", on.outside_change: take_saved())
-  pub var design = restored(@saved.value)
-  pub var history = undo.History<Design>.new()
+  live saved = storage.slot(
+    "carry-the-one.workshop",
+    Saved {},
+    from_text: read_saved,
+    to_text: saved_text,
+    on.outside_change: take_saved(),
+  )
+
+  pub var design = restored(@saved.value.board)
+  pub var history = @saved.value.history.checked()
   pub var tool = Tool.drop
   pub var notice = ""
   pub live is_motor_on = run_motor.running
@@ -44,17 +51,21 @@ pub helper workbench() {
   pub live lit = @shown?.after else @design.lit
 
   task save {
-    restart on @design
+    restart on @design, @history
 
-    if @design != restored(@saved.value) { @saved.set(design_code(@design)) }
+    if @design != restored(@saved.value.board) or @history != saved_history() {
+      @saved.set(Saved { board: design_code(@design), history: @history })
+    }
   }
 
-  // Another tab has changed the board. This tab's Undo would erase that work, so it starts afresh.
+  // Another tab has changed the board or its steps.
   fn take_saved() {
     stop_work()
-    @design = restored(@saved.value)
-    @history.clear()
+    @design = restored(@saved.value.board)
+    @history = saved_history()
   }
+
+  fn saved_history() -> History { @saved.value.history.checked(trusted: @history) }
 
   pub fn choose(chosen: Tool) {
     settle()
@@ -63,7 +74,7 @@ pub helper workbench() {
 
   pub fn load(preset: Design) {
     settle()
-    @history.change(edit @design, it => it = preset)
+    if preset != @design { @history.record(replace(edit @design, preset)) }
     @last_drop = corner_drop
   }
 
@@ -172,9 +183,4 @@ pub helper workbench() {
       @notice = "Now press the end of another row."
     }
   }
-}
-
-fn restored(code: Str) -> Design {
-  found = read_design(code) catch Unusable(_) { return spiral() }
-  if found.board.layout.grid == full_grid { found } else { spiral() }
 }

@@ -92,11 +92,8 @@ test "two tabs share one board and one Undo, which no reload changes" {
   set_time_limit(120s)
   tabs = [open_to_paint(), open_tab("/?workshop")]
 
-  // The model can't show the spiral, so only the blank board is kept from before.
-  for key in tabs[0].stored_keys(:local) {
-    if key != saved_key and key.starts_with(saved_key) { tabs[0].store(:local, key, none) }
-  }
-
+  // The model can't show the spiral, so it starts from a blank board that has no steps.
+  tabs[0].store(:local, saved_key, top_row_lit.replace("1", "0"))
   for tab in tabs { tab.reload() }
   var desk = Desk {}, now = Version {}, rng = random.new(each(0..4)), at = 0
   for _ in 0..100 {
@@ -253,4 +250,53 @@ test "Undo and Redo work on the latest change, whichever tab made it" {
   expect first.is_enabled("Undo")
   expect totals_after(first, "Undo") == my_picture and margin(second, "left") == my_picture
   expect totals_after(second, "Redo") == nothing_lit and margin(first, "left") == nothing_lit
+}
+
+const my_code = `"1000000-0000000-0000000-0001000-0000000-0000000-0000010."`
+const looped_code = `"4800000-8400000-0000000-0000000-0000000-0000000-0000000."`
+
+// Saves my picture and these steps, either before the workshop opens or while it's open.
+fn open_with_steps(steps: Str) -> BrowserTab {
+  tab = open_to_paint()
+  is_heard = each(false, true)
+  tab.store(:local, saved_key, my_code + steps, is_heard: is_heard)
+  if not is_heard { tab.reload() }
+  tab
+}
+
+fn steps_line(earlier: Str, later: Str) -> Text {
+  "\n\{\"earlier\":[{earlier}],\"later\":[{later}]}"
+}
+
+test "the saved steps' spelling doesn't change, since people's browsers hold them" {
+  tab = open_with_steps(steps_line(top_row_lit, top_row_lit.replace("1", "0")))
+  expect totals_after(tab, "Undo") == "127 0 0 0 0 0 0"
+  expect totals_after(tab, "Redo") == my_picture
+  expect totals_after(tab, "Redo") == nothing_lit
+}
+
+test "a board whose steps are missing, damaged or have a loop opens with nothing to undo or redo" {
+  tab = open_with_steps(
+    each(
+      "",
+      steps_line(top_row_lit, top_row_lit).first_bytes(100),
+      steps_line("{looped_code},{top_row_lit}", top_row_lit),
+      steps_line(top_row_lit, "{looped_code},{top_row_lit}"),
+      steps_line(top_row_lit, `"01-10."`),
+      steps_line("7", top_row_lit),
+    )
+  )
+  expect margin(tab, "left") == my_picture and tab.is_disabled("Undo") and tab.is_disabled("Redo")
+  tab.click("Blank")
+  tab.reload()
+  expect totals_after(tab, "Undo") == my_picture and tab.is_disabled("Undo")
+}
+
+test "Undo in another tab stops a motor, and takes back its whole run" {
+  (counting, other) = (paint_my_picture(), open_tab("/?workshop"))
+  counting.click("Run motor")
+  wait(2s)
+  other.click("Undo")
+  wait(2s)
+  expect counting.is_visible("Run motor") and margin(counting, "left") == my_picture
 }
