@@ -53,3 +53,33 @@ test "a finger can tap or flick, and an interrupted touch drops nothing" {
   expect margin(tab, "left") == "54 127 127 62 26 6" and text_of(tab, "#drops") == "2"
   expect tab.count(css(".preview")) == 0
 }
+
+// A click's detail is its count, which is 0 when a screen reader sends it.
+fn click_with_no_count(tab: BrowserTab, target: Str) {
+  tab.fire_event(target, "click", detail: "0")
+}
+
+fn drops_and_top_total(tab: BrowserTab) -> Text {
+  wait(2s)
+  "{text_of(tab, "#drops")}: {margin(tab, "left").cut(' ').0}"
+}
+
+test "a screen reader's press drops once, even if it comes with a pointer" {
+  tab = open_tab("/")
+  expect drops_and_top_total(tab) == "0: 54"
+  for event in ["pointerdown", "pointerup"] { tab.fire_event(cell(0, 0), event) }
+  click_with_no_count(tab, cell(0, 0))
+  expect drops_and_top_total(tab) == "1: 118"
+}
+
+test "a click with no pointer drops once" {
+  tab = open_tab("/")
+  click_with_no_count(tab, cell(0, 0))
+  expect drops_and_top_total(tab) == "1: 118"
+}
+
+test "a double click drops twice" {
+  tab = open_tab("/")
+  tab.double_click(cell(0, 0))
+  expect drops_and_top_total(tab) == "2: 54"
+}
