@@ -83,3 +83,44 @@ test "a double click drops twice" {
   tab.double_click(cell(0, 0))
   expect drops_and_top_total(tab) == "2: 54"
 }
+
+type Way = mouse | enter | bare_click | pointer_and_click | late_click | no_click | called_off
+
+fn press_by(tab: BrowserTab, way: Way, target: Str) {
+  match way {
+    :mouse => tab.click(target)
+    :enter => tab.press_in(target, "enter")
+    :bare_click => click_with_no_count(tab, target)
+    :pointer_and_click | :late_click | :no_click | :called_off => {
+      tab.fire_event(target, "pointerdown")
+      if way == :called_off { tab.press_in(target, "escape") }
+      tab.fire_event(target, "pointerup")
+      if way == :late_click { wait(350ms) }
+
+      // A finger's flick has no click, and only time can tell that none is coming.
+      if way == :no_click { wait(1s) } else { click_with_no_count(tab, target) }
+    }
+  }
+}
+
+test "each press drops once unless it's called off, whatever press came just before it" {
+  set_time_limit(120s)
+  tab = open_tab("/")
+  tab.click("Sound")
+  first = Way.all[each(0..Way.all.size)]
+  var drops = 0
+  for second in Way.all {
+    for way in [first, second] {
+      press_by(tab, way, cell(5, 6))
+      if way != :called_off { drops += 1 }
+      expect text_of(tab, "#drops") == "{drops}"
+    }
+  }
+}
+
+test "a click on one cell isn't taken for the end of a press on another" {
+  tab = open_tab("/")
+  for event in ["pointerdown", "pointerup"] { tab.fire_event(cell(0, 6), event) }
+  click_with_no_count(tab, cell(0, 0))
+  expect drops_and_top_total(tab) == "2: 119"
+}
