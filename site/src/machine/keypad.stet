@@ -4,6 +4,11 @@ import ../rules/layout { Layout }
 import ./flick { Flick }
 import ./geometry { pitch }
 
+// A click that comes within this many milliseconds of a pointer's release is part of that press.
+const longest_click_delay = 500.0
+
+type Release { cell: Cell, time_stamp: F64 }
+
 pub view Keypad(
   layout: Layout,
   lit: Lights,
@@ -15,6 +20,9 @@ pub view Keypad(
   // Tab stops only at this cell, and the arrow keys move it.
   var cursor = Cell { row: 0, column: 0 }
   var held: Flick? = none
+
+  // The pointer's latest release, until its click has come.
+  var released: Release? = none
 
   fn hold(cell: Cell, event: PointerEvent) {
     // On a Mac, a click with Ctrl opens a menu.
@@ -32,11 +40,20 @@ pub view Keypad(
     @held = flick
   }
 
-  fn let_go(event: PointerEvent) {
+  fn let_go(cell: Cell, event: PointerEvent) {
+    @released = Release { cell, time_stamp: event.time_stamp }
     flick = @held else return
     if flick.pointer != event.id { return }
     @held = none
     if flick.stage != :called_off { on.press(flick.cell) }
+  }
+
+  // A screen reader's click has a count of 0, and may come with a pointer or without one.
+  fn hear_click(cell: Cell, event: PointerEvent) {
+    had_pointer = @released.take() is some(release)
+      and release.cell == cell
+      and event.time_stamp - release.time_stamp <= longest_click_delay
+    if event.click_count == 0 and not had_pointer { on.press(cell) }
   }
 
   fn call_off() {
@@ -83,10 +100,9 @@ pub view Keypad(
       on.pointerleave={leave(cell)}
       on.pointerdown={hold(cell, event)}
       on.pointermove={pull(event)}
-      on.pointerup={let_go(event)}
+      on.pointerup={let_go(cell, event)}
       on.pointercancel={call_off()}
-      // A screen reader may send a click with no pointer.
-      on.click={if event.click_count == 0 { on.press(cell) }}
+      on.click={hear_click(cell, event)}
     />
   }
 }
