@@ -1,4 +1,4 @@
-import test_tabs { open_tab }
+import test_tabs { BrowserTab, css, open_tab }
 import ./helpers { make_drops, text_of }
 
 with test_tabs
@@ -19,4 +19,16 @@ test "sound stays off after a reload" {
   tab.click("Sound")
   tab.reload()
   expect tab.attribute("Sound", "aria-pressed") == "false"
+}
+
+fn keys_in_help(tab: BrowserTab) -> List<Text> {
+  tab.click("How to play")
+  keys = tab.texts(css("dialog dd"))
+  tab.click("Got it")
+  keys
+}
+
+test "the help lists Restart and Hint on a puzzle, but not in the workshop" {
+  expect keys_in_help(open_tab("/?puzzle=heart")).join("") == "AWSDZYRH"
+  expect keys_in_help(open_tab("/?workshop")).join("") == "AWSDZY"
 }
