@@ -32,3 +32,15 @@ test "the help lists Restart and Hint on a puzzle, but not in the workshop" {
   expect keys_in_help(open_tab("/?puzzle=heart")).join("") == "AWSDZYRH"
   expect keys_in_help(open_tab("/?workshop")).join("") == "AWSDZY"
 }
+
+test "on each screen that has a board, every key in the help does something" {
+  tab = open_tab(each("/?puzzle=heart", "/?workshop"))
+  tab.click("Sound")
+  make_drops(tab, "56→")
+  tab.hover("Sound")
+  for key in keys_in_help(tab) {
+    before = tab.screen()
+    tab.press(key.lower_ascii())
+    expect (key, tab.screen() != before) == (key, true)
+  }
+}
