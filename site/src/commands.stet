@@ -4,13 +4,16 @@ import ./rules/grid { Direction }
 
 pub type Action = turn(Direction) | undo | redo | restart | hint
 
-pub const commands: List<Command<Action>> = [
+pub const workshop_commands: List<Command<Action>> = [
   Command { id: :turn(:left), label: "Carry left", keys: "a" },
   Command { id: :turn(:up), label: "Carry up", keys: "w" },
   Command { id: :turn(:down), label: "Carry down", keys: "s" },
   Command { id: :turn(:right), label: "Carry right", keys: "d" },
   Command { id: :undo, label: "Undo", keys: "z" },
   Command { id: :redo, label: "Redo", keys: "y" },
+]
+
+pub const puzzle_commands: List<Command<Action>> = workshop_commands + [
   Command { id: :restart, label: "Restart", keys: "r" },
   Command { id: :hint, label: "Hint", keys: "h" },
 ]

@@ -1,10 +1,13 @@
 import icons { Icon }
+import widgets/shortcuts { Command }
 import widgets/tooltips
+import ./commands { Action, puzzle_commands }
 import ./help { Help }
 import ./sound
 
-// Each screen draws its own frame, since only the outermost element hears every key.
-pub view Frame(title: Str, children: view(), ...div) {
+// Each screen draws its own frame, since only the outermost element hears every key. The help lists
+// `keys`.
+pub view Frame(title: Str, keys: [Command<Action>] = puzzle_commands, children: view(), ...div) {
   var shows_help = false
 
   <div class="page dark" ...>
@@ -35,7 +38,7 @@ pub view Frame(title: Str, children: view(), ...div) {
       </nav>
     </header>
     children()
-    if @shows_help { <Help on.close={@shows_help = false}/> }
+    if @shows_help { <Help keys={keys} on.close={@shows_help = false}/> }
     <tooltips.Tooltips/>
   </div>
 }

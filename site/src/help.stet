@@ -1,11 +1,11 @@
 import widgets/dialog
-import widgets/shortcuts
-import ./commands { commands }
+import widgets/shortcuts { Command }
+import ./commands { Action }
 import ./machine/wheel { Wheel }
 import ./rules/grid { Cell }
 import ./rules/sketch { layout_of }
 
-pub view Help(on.close) {
+pub view Help(keys: [Command<Action>], on.close) {
   <dialog.Dialog class="help" aria-label="How to play" on.close={on.close()}>
     <h2 tabindex="-1" autofocus>"How to play"</h2>
     <p>
@@ -24,7 +24,7 @@ pub view Help(on.close) {
     <p>
       "Click a cell to drop, or drag from it to choose the direction too. On a keyboard, Tab to " "the board, move with the arrows and drop with Enter."
     </p>
-    <shortcuts.Sheet commands={commands}/>
+    <shortcuts.Sheet commands={keys}/>
     <button class="primary" on.click={on.close()}>"Got it"</button>
   </dialog.Dialog>
 }

@@ -2,7 +2,7 @@
 import icons { Icon }
 import widgets/shortcuts
 import ./brief { Brief }
-import ./commands { Action, commands }
+import ./commands { Action, puzzle_commands }
 import ./compass { Compass }
 import ./copy_link { CopyLink }
 import ./finish { Finish, verdict }
@@ -66,7 +66,7 @@ pub view Play(
 
   <Frame
     title={puzzle.title}
-    on.keydown={if @listener.press(event, commands) is some(id) { run(id) }}
+    on.keydown={if @listener.press(event, puzzle_commands) is some(id) { run(id) }}
   >
     <main class="bench" class.solved={@play.is_finished}>
       <Brief game={game} caption={caption} tip={tip}>

@@ -1,7 +1,7 @@
 // The screen on which someone builds a board of their own, and watches it count.
 import icons { Icon }
 import widgets/shortcuts
-import ../commands { commands }
+import ../commands { workshop_commands }
 import ../compass { Compass }
 import ../frame { Frame }
 import ../machine/geometry { exit_at }
@@ -48,7 +48,7 @@ pub view Workshop() {
   }
 
   fn hear_key(event: KeyEvent) {
-    match @listener.press(event, commands) {
+    match @listener.press(event, workshop_commands) {
       some(:turn(direction)) => @heading = direction
       some(:undo) => @bench.step_back()
       some(:redo) => @bench.step_forward()
@@ -59,7 +59,7 @@ pub view Workshop() {
   board = @bench.design.board
   layout = board.layout
 
-  <Frame title="Workshop" on.keydown={hear_key(event)}>
+  <Frame title="Workshop" keys={workshop_commands} on.keydown={hear_key(event)}>
     <main class="bench">
       <Toolbox bench={@bench}/>
       <section>
