@@ -40,3 +40,10 @@ test "and when one turns it straight into a pipe" {
   expect text_of(tab, ".sum h3") == "Column 1 ↑ | Row 3 →"
   expect text_of(tab, ".remark") == "8 goes round the bend and into the pipe, leaving 0"
 }
+
+test "the tape says what the one that leaves the spiral's bottom row is worth in the next line" {
+  tab = open_tab("/?workshop")
+  tab.hover(cell(6, 4))
+  expect tab.texts(css(".remark")).first()
+    == "128 goes round the bend, leaving 0. The carried one is worth 2 in column 1."
+}
