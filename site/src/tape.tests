@@ -1,5 +1,12 @@
-import test_tabs { css, open_tab }
+import json
+import random
+import test_tabs { BrowserTab, css, open_tab }
 import ./helpers { cell, text_of }
+import ./rules/board { Loop, all_steps }
+import ./rules/codes { design_code }
+import ./rules/design { blank, full_grid }
+import ./rules/layout { Bend, RowEnd }
+import ./rules/sums { sums_of }
 
 with test_tabs
 
@@ -46,4 +53,43 @@ test "the tape says what the one that leaves the spiral's bottom row is worth in
   tab.hover(cell(6, 4))
   expect tab.texts(css(".remark")).first()
     == "128 goes round the bend, leaving 0. The carried one is worth 2 in column 1."
+}
+
+// Opens the workshop on a random board, and points at the drop that has the most sums.
+fn aim_at_long_carry(seed: Int) -> BrowserTab {
+  var rng = random.new(seed), design = blank()
+  for _ in 0..3 {
+    ends = List.filled_by(2, _ => RowEnd { row: rng.below(7), is_left: rng.chance(0.5) })
+    _ = design.add_pipe(ends[0], ends[1]) catch Loop(_) { continue }
+  }
+
+  for place in full_grid.cells() {
+    if rng.chance(0.9) { design.toggle_light(place) }
+    if rng.chance(0.3) {
+      design.toggle_bend(place, Bend.all[rng.below(2)]) catch Loop(_) { continue }
+    }
+  }
+
+  drop = all_steps(design.board.layout).max_by(it => sums_of(design.board, design.lit, it).size)
+    else panic("the board has no cells")
+  tab = open_tab("/?workshop")
+  tab.store(:local, "carry-the-one.workshop", json.encode(design_code(design)))
+  tab.click("Carry {drop.heading.name}")
+  tab.hover(cell(drop.cell.row, drop.cell.column))
+  tab
+}
+
+test "on any board, each sum adds just what the remark above it says, in the line that it names" {
+  tab = aim_at_long_carry(each(0..20))
+  (lines, remarks) = (tab.texts(css(".sum h3")), tab.texts(css(".remark")))
+  additions = tab.texts(css(".sum p:not(.figure, .remark)"))
+  expect additions.size == lines.size - 1 and additions.size >= 2
+  for i, addition in additions {
+    added = addition.words().list()[2]
+    expect remarks[i].ends_with(
+      " is worth {added} in {lines[i + 1].lower_ascii().cut_last(' ').0}."
+    )
+  }
+
+  expect remarks.count(remark => remark.contains("worth")) == additions.size
 }
