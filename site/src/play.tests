@@ -115,9 +115,9 @@ test "the tape has a sum for each run of a carry that goes through pipes" {
     "111 7",
     "+ 010 2",
     "= 1001 9",
-    "8 goes into the pipe, leaving 1",
+    "8 goes into the pipe, leaving 1. The carried one is worth 1 in row 2.",
     "7 + 1 = 8",
-    "8 goes into the pipe, leaving 0",
+    "8 goes into the pipe, leaving 0. The carried one is worth 1 in row 1.",
     "0 + 1 = 1",
   ]
 }

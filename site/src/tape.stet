@@ -15,7 +15,7 @@ pub view Tape(grid: Grid, sums: [Sum], is_preview: Bool) {
     }
     for i, sum in sums key i {
       <div class="sum">
-        <h3>{name_of(sum.line)}</h3>
+        <h3>"{name_of(sum.line)} {sum.line.heading.arrow}"</h3>
         if i == 0 {
           places = sum.line.length(grid)
           <Figure sign="" amount={sum.before} places={places}/>
@@ -24,7 +24,7 @@ pub view Tape(grid: Grid, sums: [Sum], is_preview: Bool) {
         } else {
           <p>"{sum.before} + {sum.added} = {sum.after + sum.carried}"</p>
         }
-        if remark_on(sum) is some(remark) { <p class="remark">{remark}</p> }
+        if remark_on(sum, sums.get(i + 1)) is some(remark) { <p class="remark">{remark}</p> }
       </div>
     }
   </div>
@@ -40,10 +40,10 @@ view Figure(sign: Str, amount: Int, places: Int) {
 
 fn name_of(line: Line) -> Text {
   kind = if line.heading.is_horizontal() { "Row" } else { "Column" }
-  "{kind} {line.index + 1} {line.heading.arrow}"
+  "{kind} {line.index + 1}"
 }
 
-fn remark_on(sum: Sum) -> Text? {
+fn remark_on(sum: Sum, next: read Sum?) -> Text? {
   turn = if sum.is_turned { "round the bend and " } else { "" }
   way_out = match sum.ending {
     :landed => return none
@@ -52,5 +52,7 @@ fn remark_on(sum: Sum) -> Text? {
     :drain => "{turn}down the drain"
   }
 
-  "{sum.carried} goes {way_out}, leaving {sum.after}"
+  remark = "{sum.carried} goes {way_out}, leaving {sum.after}"
+  entered = next else return remark
+  "{remark}. The carried one is worth {entered.added} in {name_of(entered.line).lower_ascii()}."
 }

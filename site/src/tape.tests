@@ -19,9 +19,9 @@ test "the tape says when a carry goes round a bend, and names each line that it 
     "01101 13",
     "+ 00100 4",
     "= 10001 17",
-    "16 goes round the bend, leaving 1",
+    "16 goes round the bend, leaving 1. The carried one is worth 4 in row 2.",
     "44 + 4 = 48",
-    "16 goes round the bend, leaving 32",
+    "16 goes round the bend, leaving 32. The carried one is worth 4 in column 4.",
     "20 + 4 = 24",
   ]
 }
@@ -45,7 +45,8 @@ test "and when one turns it straight into a pipe" {
   tab.click("Carry up")
   tab.hover(cell(1, 0))
   expect text_of(tab, ".sum h3") == "Column 1 ↑ | Row 3 →"
-  expect text_of(tab, ".remark") == "8 goes round the bend and into the pipe, leaving 0"
+  expect text_of(tab, ".remark")
+    == "8 goes round the bend and into the pipe, leaving 0. The carried one is worth 1 in row 3."
 }
 
 test "the tape says what the one that leaves the spiral's bottom row is worth in the next line" {
