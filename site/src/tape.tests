@@ -1,6 +1,6 @@
 import json
 import random
-import test_tabs { BrowserTab, css, open_tab }
+import test_tabs { BrowserTab, css, open_tab, wait }
 import ./helpers { cell, text_of }
 import ./rules/board { Loop, all_steps }
 import ./rules/codes { design_code }
@@ -93,4 +93,48 @@ test "on any board, each sum adds just what the remark above it says, in the lin
   }
 
   expect remarks.count(remark => remark.contains("worth")) == additions.size
+}
+
+const window_height = 800.0
+
+fn page_height(tab: BrowserTab) -> F64 { tab.bounding_box(css("html")).height }
+
+// The positions of the sums that are wholly in the window, and not hidden by the first or the last.
+fn sums_in_view(tab: BrowserTab) -> List<Int> {
+  (tape, sums) = (tab.bounding_box(css(".tape")), tab.bounding_boxes(css(".sum")))
+  var found = List<Int>()
+  for i, sum in sums {
+    top = if i == 0 { max(tape.y, 0.0) } else { sums[0].y + sums[0].height }
+    bottom = if i == sums.size - 1 { tape.y + tape.height } else { sums[sums.size - 1].y }
+
+    // A browser scrolls by whole pixels.
+    if sum.y > top - 1.0 and sum.y + sum.height < min(bottom, window_height) + 1.0 { found.push(i) }
+  }
+
+  found
+}
+
+test "the spiral's tape fits the window and shows both ends, and the rest scrolls after the drop" {
+  set_time_limit(120s)
+  tab = open_tab("/?workshop")
+  tab.click("Spiral")
+  expect page_height(tab) == window_height
+  tab.hover(cell(6, 4))
+  expect page_height(tab) == window_height
+  sums = tab.texts(css(".sum"))
+  expect sums.size == 13 and sums[12] == "Row 4 ← 0 + 8 = 8"
+  expect sums[0].starts_with("Row 7 ← 1111100 124 + 0000100 4 = 10000000 128 ")
+  expect [0, 12].all(end => sums_in_view(tab).has(end))
+
+  tab.click(cell(6, 4))
+  tab.hover(css(".tape"))
+  wait(10s)
+  expect tab.texts(css(".sum")) == sums
+  var seen = Set<Int>()
+  for _ in 0..15 {
+    for position in sums_in_view(tab) { seen.add(position) }
+    tab.scroll_by(css(".tape"), 0.0, 100.0)
+  }
+
+  expect seen.size == 13 and page_height(tab) == window_height
 }
