@@ -3,9 +3,10 @@ import random
 import test_tabs { BrowserTab, css, open_tab, wait }
 import ./helpers { cell, text_of }
 import ./rules/board { Loop, all_steps }
-import ./rules/codes { design_code }
+import ./rules/codes { design_code, puzzle_code }
 import ./rules/design { blank, full_grid }
 import ./rules/layout { Bend, RowEnd }
+import ./rules/puzzle { Puzzle }
 import ./rules/sums { sums_of }
 
 with test_tabs
@@ -56,8 +57,8 @@ test "the tape says what the one that leaves the spiral's bottom row is worth in
     == "128 goes round the bend, leaving 0. The carried one is worth 2 in column 1."
 }
 
-// Opens the workshop on a random board, and points at the drop that has the most sums.
-fn aim_at_long_carry(seed: Int) -> BrowserTab {
+// Opens a random board, in the workshop or as a puzzle, and points at the drop with the most sums.
+fn aim_at_long_carry(seed: Int, is_puzzle: Bool = false) -> BrowserTab {
   var rng = random.new(seed), design = blank()
   for _ in 0..3 {
     ends = List.filled_by(2, _ => RowEnd { row: rng.below(7), is_left: rng.chance(0.5) })
@@ -75,6 +76,11 @@ fn aim_at_long_carry(seed: Int) -> BrowserTab {
     else panic("the board has no cells")
   tab = open_tab("/?workshop")
   tab.store(:local, "carry-the-one.workshop", json.encode(design_code(design)))
+  if is_puzzle {
+    puzzle = Puzzle.drawn_by("", design.board, design.lit, [drop]) else panic("it drew nothing")
+    tab.visit("/?shared={puzzle_code(puzzle)}")
+  }
+
   tab.click("Carry {drop.heading.name}")
   tab.hover(cell(drop.cell.row, drop.cell.column))
   tab
@@ -137,4 +143,11 @@ test "the spiral's tape fits the window and shows both ends, and the rest scroll
   }
 
   expect seen.size == 13 and page_height(tab) == window_height
+}
+
+test "on any board and either screen, the tape shows both ends and doesn't lengthen the page" {
+  set_time_limit(120s)
+  tab = aim_at_long_carry(each(0..6), is_puzzle: each(false, true))
+  expect page_height(tab) == window_height
+  expect [0, tab.count(css(".sum")) - 1].all(end => sums_in_view(tab).has(end))
 }
