@@ -13,20 +13,32 @@ pub view Tape(grid: Grid, sums: [Sum], is_preview: Bool) {
         if is_preview { "If you drop here" } else { "Your last drop" }
       </h2>
     }
-    for i, sum in sums key i {
-      <div class="sum">
-        <h3>"{name_of(sum.line)} {sum.line.heading.arrow}"</h3>
-        if i == 0 {
-          places = sum.line.length(grid)
-          <Figure sign="" amount={sum.before} places={places}/>
-          <Figure sign="+" amount={sum.added} places={places}/>
-          <Figure sign="=" amount={sum.after + sum.carried} places={places}/>
-        } else {
-          <p>"{sum.before} + {sum.added} = {sum.after + sum.carried}"</p>
-        }
-        if remark_on(sum, sums.get(i + 1)) is some(remark) { <p class="remark">{remark}</p> }
+    if sums.size > 0 { <Entry grid={grid} sums={sums} index={0}/> }
+
+    // Only these scroll, so that where the carry starts and where it ends stay in view.
+    if sums.size > 2 {
+      <div class="middle" role="group" aria-label="The sums in between" tabindex="0" key={sums}>
+        for index in 1..sums.size - 1 { <Entry grid={grid} sums={sums} index={index}/> }
       </div>
     }
+    if sums.size > 1 { <Entry grid={grid} sums={sums} index={sums.size - 1}/> }
+  </div>
+}
+
+view Entry(grid: Grid, sums: [Sum], index: Int) {
+  sum = sums[index]
+
+  <div class="sum">
+    <h3>"{name_of(sum.line)} {sum.line.heading.arrow}"</h3>
+    if index == 0 {
+      places = sum.line.length(grid)
+      <Figure sign="" amount={sum.before} places={places}/>
+      <Figure sign="+" amount={sum.added} places={places}/>
+      <Figure sign="=" amount={sum.after + sum.carried} places={places}/>
+    } else {
+      <p>"{sum.before} + {sum.added} = {sum.after + sum.carried}"</p>
+    }
+    if remark_on(sum, sums.get(index + 1)) is some(remark) { <p class="remark">{remark}</p> }
   </div>
 }
 

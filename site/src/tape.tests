@@ -139,7 +139,7 @@ test "the spiral's tape fits the window and shows both ends, and the rest scroll
   var seen = Set<Int>()
   for _ in 0..15 {
     for position in sums_in_view(tab) { seen.add(position) }
-    tab.scroll_by(css(".tape"), 0.0, 100.0)
+    tab.scroll_by(css(".tape .middle"), 0.0, 100.0)
   }
 
   expect seen.size == 13 and page_height(tab) == window_height

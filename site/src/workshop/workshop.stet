@@ -87,7 +87,7 @@ pub view Workshop() {
           {@bench.notice}
         </p>
       </section>
-      <section>
+      <section class="papers">
         <PuzzleMaker design={@bench.design}/>
         if @bench.tool == :drop {
           <Tape grid={layout.grid} sums={@sums} is_preview={@aimed is not none}/>
