@@ -8,9 +8,12 @@ import ./no_puzzle { NoPuzzle, damaged_link }
 import ./rules/levels
 import ./rules/lucky { Difficulty }
 import ./shared { SharedPuzzle }
+import ./sound { Speaker, WebAudio }
 import ./workshop/workshop { Workshop }
 
 const config = site.Config { base: "./" }
+
+with Speaker = WebAudio {}
 
 view Page() {
   if router.query("puzzle") is some(name) {

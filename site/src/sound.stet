@@ -33,6 +33,21 @@ expect [0, 5, 99].map(hertz_of) == [262.0, 524.0, 2096.0]
 
 fn ring(hertz: F64, seconds: F64, delay: F64 = 0.0) {
   if not @is_on { return }
+  Speaker.play(hertz, seconds, delay)
+}
+
+// Notes leave by this port, so that a test can listen to them.
+pub port Speaker {
+  play(hertz: F64, seconds: F64, delay: F64)
+}
+
+pub data WebAudio {}
+
+pub WebAudio is Speaker {
+  fn play(self, hertz: F64, seconds: F64, delay: F64) { start_tone(hertz, seconds, delay) }
+}
+
+fn start_tone(hertz: F64, seconds: F64, delay: F64) {
   if @audio is none and window.supports("AudioContext") { @audio = AudioContext() }
   context = @audio else return
   start = context.current_time + delay
