@@ -4,6 +4,7 @@ import site
 import ./campaign { LevelScreen, Resume }
 import ./gallery { Gallery }
 import ./lucky_dip { LuckyDip }
+import ./mode { Mode, mode_in_address }
 import ./no_puzzle { NoPuzzle, damaged_link }
 import ./rules/levels
 import ./rules/lucky { Difficulty }
@@ -16,25 +17,35 @@ const config = site.Config { base: "./" }
 with Speaker = WebAudio {}
 
 view Page() {
+  if mode_in_address() is some(mode) {
+    <Screen key={mode} mode={mode}/>
+  } else if router.query("workshop") is not none {
+    <Workshop/>
+  } else {
+    <NoPuzzle mode={:picture} reason={damaged_link}/>
+  }
+}
+
+view Screen(mode: Mode) {
   if router.query("puzzle") is some(name) {
     if levels.all.find_where(level => level.picture.name == name) is some(index) {
-      <LevelScreen key={index} index={index}/>
+      <LevelScreen key={index} mode={mode} index={index}/>
     } else {
-      <NoPuzzle reason="There's no puzzle by that name."/>
+      <NoPuzzle mode={mode} reason="There's no puzzle by that name."/>
     }
   } else if router.query("lucky") is some(name) {
     if Difficulty.from_name(name) is some(difficulty) {
-      <LuckyDip key={difficulty} difficulty={difficulty}/>
+      <LuckyDip key={difficulty} mode={mode} difficulty={difficulty}/>
     } else {
-      <NoPuzzle reason={damaged_link}/>
+      <NoPuzzle mode={mode} reason={damaged_link}/>
     }
   } else if router.query("shared") is some(code) {
-    <SharedPuzzle key={code} title={router.query("title") else ""} code={code}/>
+    <SharedPuzzle key={code} mode={mode} title={router.query("title") else ""} code={code}/>
   } else if router.query("workshop") is not none {
     <Workshop/>
   } else if router.query("gallery") is not none {
-    <Gallery/>
+    <Gallery mode={mode}/>
   } else {
-    <Resume/>
+    <Resume mode={mode}/>
   }
 }

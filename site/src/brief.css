@@ -23,7 +23,8 @@ dd span { display: block; animation: count 0.25s ease-out }
   .brief { grid-template-columns: minmax(0, 1fr) 6rem; padding: 0 0.4rem }
   .brief > :global(button) { grid-column: 1 / -1 }
   .target { grid-area: 1 / 2 / 3; height: 6rem; padding: 0.5rem }
-  .tip { grid-area: 3 / 1 / 4 / 3; font-size: 0.9rem }
+  .brief > :global(.modes) { grid-area: 3 / 1 / 4 / 3 }
+  .tip { grid-area: 4 / 1 / 5 / 3; font-size: 0.9rem }
   dl > div { flex: none; display: flex; align-items: center; gap: 0.5rem }
   dd { min-width: 2.4rem; font-size: 1.1rem }
 }

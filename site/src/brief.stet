@@ -1,8 +1,9 @@
+import ./mode { Mode, ModeSwitch }
 import ./rules/game { Game }
 import ./thumbnail { Thumbnail }
 
 // What to draw, and how it's going.
-pub view Brief(game: Game, caption: Str, tip: Str, children: view()) {
+pub view Brief(game: Game, mode: Mode, address: Href, caption: Str, tip: Str, children: view()) {
   puzzle = game.puzzle
 
   <section class="brief">
@@ -10,6 +11,7 @@ pub view Brief(game: Game, caption: Str, tip: Str, children: view()) {
       <p class="eyebrow">{caption}</p>
       <h1>{puzzle.title}</h1>
     </header>
+    <ModeSwitch mode={mode} address={address}/>
     <p class="tip">{tip}</p>
     <div class="target">
       <Thumbnail grid={puzzle.grid()} lit={puzzle.target} label="The picture to draw"/>

@@ -1,29 +1,38 @@
 // The screens for the levels, which are played in order.
 import ./gallery { Gallery }
+import ./mode { Mode }
 import ./play { Play }
 import ./progress
 import ./rules/levels
 
-pub view LevelScreen(index: Int) {
+pub view LevelScreen(mode: Mode, index: Int) {
   level = levels.all[index]
 
   <Play
     puzzle={level.puzzle()}
+    mode={mode}
+    address="?puzzle={level.picture.name}"
     caption="{index + 1} of {levels.all.size} · {level.chapter.title}"
     tip={level.tip}
     on.solve={progress.record(level, value)}
   >
     if levels.all.get(index + 1) is some(next) {
-      <a class="button primary" href="?puzzle={next.picture.name}" autofocus>"Next puzzle"</a>
+      <a class="button primary" href={mode.link("?puzzle={next.picture.name}")} autofocus>
+        "Next puzzle"
+      </a>
     } else {
-      <a class="button primary" href="?gallery" autofocus>"See your pictures"</a>
+      <a class="button primary" href={mode.link("?gallery")} autofocus>"See your pictures"</a>
     }
   </Play>
 }
 
-pub view Resume() {
+pub view Resume(mode: Mode) {
   // This is chosen once, so that a puzzle doesn't vanish at the moment that it's solved.
   var index = progress.first_unsolved()
 
-  if @index is some(index) { <LevelScreen index={index}/> } else { <Gallery/> }
+  if @index is some(index) {
+    <LevelScreen mode={mode} index={index}/>
+  } else {
+    <Gallery mode={mode}/>
+  }
 }

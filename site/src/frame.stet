@@ -3,11 +3,18 @@ import widgets/shortcuts { Command }
 import widgets/tooltips
 import ./commands { Action, puzzle_commands }
 import ./help { Help }
+import ./mode { Mode }
 import ./sound
 
 // Each screen draws its own frame, since only the outermost element hears every key. The help lists
 // `keys`.
-pub view Frame(title: Str, keys: [Command<Action>] = puzzle_commands, children: view(), ...div) {
+pub view Frame(
+  title: Str,
+  mode: Mode = :picture,
+  keys: [Command<Action>] = puzzle_commands,
+  children: view(),
+  ...div,
+) {
   var shows_help = false
 
   <div class="page dark" ...>
@@ -15,8 +22,12 @@ pub view Frame(title: Str, keys: [Command<Action>] = puzzle_commands, children: 
     <header>
       <a class="name" href="./"><span class="logo" aria-hidden="true">"1"</span>"Carry the One"</a>
       <nav>
-        <NavLink href="?gallery" label="Puzzles"><Icon name={icons.layout_grid}/></NavLink>
-        <NavLink href="?lucky=tricky" label="Lucky dip"><Icon name={icons.dices}/></NavLink>
+        <NavLink href={mode.link("?gallery")} label="Puzzles">
+          <Icon name={icons.layout_grid}/>
+        </NavLink>
+        <NavLink href={mode.link("?lucky=tricky")} label="Lucky dip">
+          <Icon name={icons.dices}/>
+        </NavLink>
         <NavLink href="?workshop" label="Workshop"><Icon name={icons.wrench}/></NavLink>
         <button
           class="ghost"

@@ -1,5 +1,6 @@
 // Every level, as its scrambled start until it has been drawn.
 import ./frame { Frame }
+import ./mode { Mode, ModeSwitch }
 import ./progress
 import ./rules/levels { Chapter, Level }
 import ./rules/lucky { Difficulty }
@@ -8,23 +9,24 @@ import ./rules/sketch
 import ./stars { StarRow }
 import ./thumbnail { Thumbnail }
 
-pub view Gallery() {
+pub view Gallery(mode: Mode) {
   drawn = levels.all.count(level => progress.best_for(level) is not none)
   earned = levels.all.sum(level => stars_of(level))
 
-  <Frame title="Puzzles">
+  <Frame title="Puzzles" mode={mode}>
     <main class="gallery">
       <header>
         <h1>"Puzzles"</h1>
         <p id="tally">
           "{drawn} of {levels.all.size} drawn, {earned} of {3 * levels.all.size} stars"
         </p>
+        <ModeSwitch mode={mode} address="?gallery"/>
       </header>
       for chapter in Chapter.all {
         <section>
           <h2 class="eyebrow">{chapter.title}</h2>
           for level in levels.all if level.chapter == chapter key level.picture {
-            <Card level={level}/>
+            <Card mode={mode} level={level}/>
           }
         </section>
       }
@@ -34,7 +36,7 @@ pub view Gallery() {
           <p>"Have the machine lay out a new board, as often as you like."</p>
           <div class="row">
             for difficulty in Difficulty.all {
-              <a class="button" href="?lucky={difficulty.name}">{difficulty.title}</a>
+              <a class="button" href={mode.link("?lucky={difficulty.name}")}>{difficulty.title}</a>
             }
           </div>
         </div>
@@ -43,11 +45,11 @@ pub view Gallery() {
   </Frame>
 }
 
-view Card(level: Level) {
+view Card(mode: Mode, level: Level) {
   earned = stars_of(level)
   shown = if earned > 0 { level.picture.sketch } else { level.start[..] }
 
-  <a class="level" class.drawn={earned > 0} href="?puzzle={level.picture.name}">
+  <a class="level" class.drawn={earned > 0} href={mode.link("?puzzle={level.picture.name}")}>
     <span class="picture" aria-hidden="true">
       <Thumbnail
         grid={sketch.grid_of(shown)}

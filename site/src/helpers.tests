@@ -1,5 +1,12 @@
-import test_tabs { BrowserTab, css, wait }
+import test_tabs { BrowserTab, css, open_tab, wait }
 import ./rules/sketch
+
+// With no sound, a test can stay in the simulated browser.
+pub fn open_muted(address: Str) -> BrowserTab {
+  tab = open_tab(address)
+  tab.click("Sound")
+  tab
+}
 
 pub fn cell(row: Int, column: Int) -> Text { css("#cell-{row}-{column}") }
 

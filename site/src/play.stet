@@ -11,6 +11,7 @@ import ./hint { Hint }
 import ./machine/keypad { Keypad }
 import ./machine/machine { Machine }
 import ./machine/trails { Beacon, Preview, Sparks }
+import ./mode { Mode }
 import ./rules/carry { add_one }
 import ./rules/game { Game }
 import ./rules/grid { Cell, Direction }
@@ -21,9 +22,11 @@ import ./session { session }
 import ./tape { Tape }
 import ./tool_button { ToolButton }
 
-// The children are shown once the puzzle is solved, and lead on from it.
+// `address` opens this puzzle in Picture. The children are shown once it's solved, and lead on.
 pub view Play(
   puzzle: Puzzle,
+  mode: Mode,
+  address: Href,
   caption: Str,
   tip: Str,
   offers_link: Bool = false,
@@ -66,10 +69,11 @@ pub view Play(
 
   <Frame
     title={puzzle.title}
+    mode={mode}
     on.keydown={if @listener.press(event, puzzle_commands) is some(id) { run(id) }}
   >
     <main class="bench" class.solved={@play.is_finished}>
-      <Brief game={game} caption={caption} tip={tip}>
+      <Brief game={game} mode={mode} address={address} caption={caption} tip={tip}>
         if offers_link { <CopyLink/> }
       </Brief>
       <section>

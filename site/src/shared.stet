@@ -1,4 +1,5 @@
 // A puzzle that someone made in the workshop. All of it is in the address.
+import ./mode { Mode }
 import ./no_puzzle { NoPuzzle, damaged_link }
 import ./play { Play }
 import ./rules/codes { Unusable, read_puzzle }
@@ -8,11 +9,13 @@ pub const longest_title = 24
 
 type Opened = playable(Puzzle) | refused(Unusable)
 
-pub view SharedPuzzle(title: Str, code: Str) {
+pub view SharedPuzzle(mode: Mode, title: Str, code: Str) {
   match open_link(title, code) {
     :playable(puzzle) => {
       <Play
         puzzle={puzzle}
+        mode={mode}
+        address={address_of(title, code)}
         caption="Made in the workshop"
         offers_link={true}
         tip="Light the outlined cells, and no others. A one that's dropped on a lit cell carries onward."
@@ -20,11 +23,16 @@ pub view SharedPuzzle(title: Str, code: Str) {
         <a class="button primary" href="?workshop" autofocus>"Make your own"</a>
       </Play>
     }
-    :refused(:garbled) => <NoPuzzle reason={damaged_link}/>
-    :refused(
-      :has_loop
-    ) => <NoPuzzle reason="A carry could circle forever on this board, so it can't be played."/>
+    :refused(:garbled) => <NoPuzzle mode={mode} reason={damaged_link}/>
+    :refused(:has_loop) => <NoPuzzle
+      mode={mode}
+      reason="A carry could circle forever on this board, so it can't be played."
+    />
   }
+}
+
+fn address_of(title: Str, code: Str) -> Href {
+  if title.is_empty() { "?shared={code}" } else { "?title={title}&shared={code}" }
 }
 
 fn open_link(title: Str, code: Str) -> Opened {

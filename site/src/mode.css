@@ -1,0 +1,2 @@
+button { flex: 1 }
+button[aria-pressed="true"] { color: var(--night); background: var(--ink) }

@@ -1,0 +1,79 @@
+import test_tabs { BrowserTab, css, open_tab }
+import ./helpers { follow_hints, make_drops, margin, open_muted, text_of }
+
+with test_tabs
+
+fn mode_of(tab: BrowserTab) -> Text { text_of(tab, `.modes [aria-pressed="true"]`) }
+
+const puzzles = [
+  "/?puzzle=arrow",
+  "/?lucky=gentle&number=7",
+  "/?shared=011-100..2-02l-10d",
+  "/?title=A%26by%3Db&shared=011-100..2-00l-11l",
+]
+
+test "switching starts the same puzzle afresh, and the address holds the mode" {
+  address = puzzles[each(0..puzzles.size)]
+  tab = open_muted(address)
+  start = text_of(tab, "h1, #drops, #par, .digit")
+  expect mode_of(tab) == "Picture"
+  for (mode, ending) in [("Numbers", "&by=numbers"), ("Picture", "")] {
+    make_drops(tab, "11← 11←")
+    tab.click("Undo")
+    tab.click(mode)
+    expect tab.address() == address + ending and mode_of(tab) == mode and tab.is_focused(mode)
+    expect text_of(tab, "h1, #drops, #par, .digit") == start
+    expect tab.is_disabled("Undo") and tab.is_disabled("Redo")
+  }
+}
+
+test "choosing the mode that's already on loses nothing" {
+  tab = open_muted("/")
+  make_drops(tab, "56←")
+  tab.click("Picture")
+  expect text_of(tab, "#drops") == "1" and tab.address() == "/"
+}
+
+test "any other mode is a damaged link" {
+  screen = each(
+    "",
+    "gallery&",
+    "puzzle=heart&",
+    "lucky=gentle&",
+    "shared=011-100..2-02l-10d&",
+    "shared=011-100..2-00l-11l&",
+  )
+  address = "/?{screen}by={each("num", "", "picture", "Numbers")}"
+  tab = open_tab(address)
+  expect tab.has_text(css("main"), "This link is damaged.") and tab.count(css(".machine")) == 0
+  expect tab.address() == address
+}
+
+test "the workshop has no mode" {
+  tab = open_tab("/?workshop&by={each("numbers", "num")}")
+  expect text_of(tab, "h1") == "Workshop" and mode_of(tab) == ""
+}
+
+test "a lucky dip is the same in Numbers, and its copied link and the next one keep the mode" {
+  tab = open_muted("/?lucky=gentle&number=7&by=numbers")
+  expect text_of(tab, "h1, #par") == "Hourglass | 3" and margin(tab, "left") == "31 30 16 20 28 15"
+  tab.click("Copy link")
+  expect tab.copied()?.ends_with("/?lucky=gentle&number=7&by=numbers") == true
+  follow_hints(tab, 3)
+  tab.click("Another one")
+  expect mode_of(tab) == "Numbers" and text_of(tab, "#drops") == "0"
+}
+
+test "the links to the gallery and to lucky dips keep the mode" {
+  (mode, ending) = each(("Numbers", "&by=numbers"), ("Picture", ""))
+  tab = open_muted("/?puzzle=unicorn{ending}")
+  for link in ["Choose a puzzle", "Gentle", "Puzzles", "Lucky dip", "Puzzles"] {
+    tab.click(link)
+    expect (link, mode_of(tab)) == (link, mode)
+  }
+
+  tab.click(css(`a[href*="invader"]`))
+  follow_hints(tab, 7)
+  tab.click("See your pictures")
+  expect tab.address() == "/?gallery{ending}"
+}
