@@ -14,7 +14,7 @@ pub view LevelScreen(mode: Mode, index: Int) {
     address="?puzzle={level.picture.name}"
     caption="{index + 1} of {levels.all.size} · {level.chapter.title}"
     tip={level.tip}
-    on.solve={progress.record(level, value)}
+    on.solve={progress.record(mode, level, value)}
   >
     if levels.all.get(index + 1) is some(next) {
       <a class="button primary" href={mode.link("?puzzle={next.picture.name}")} autofocus>
@@ -28,7 +28,7 @@ pub view LevelScreen(mode: Mode, index: Int) {
 
 pub view Resume(mode: Mode) {
   // This is chosen once, so that a puzzle doesn't vanish at the moment that it's solved.
-  var index = progress.first_unsolved()
+  var index = progress.first_unsolved(mode)
 
   if @index is some(index) {
     <LevelScreen mode={mode} index={index}/>

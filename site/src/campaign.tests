@@ -1,5 +1,5 @@
 import test_tabs { css, open_tab }
-import ./helpers { make_drops, text_of }
+import ./helpers { make_drops, open_muted, text_of }
 
 with test_tabs
 
@@ -76,4 +76,55 @@ test "the gallery shows a level's start until it's drawn, and then its picture" 
   make_drops(tab, "21↑ 25↓")
   tab.click("Puzzles")
   expect tab.count(css("{card} .on")) == 6
+}
+
+test "scores that were saved before Numbers are Picture's, and each mode keeps its own" {
+  tab = open_muted("/?gallery")
+  tab.store(:local, "carry-the-one.scores", `{"best":{"heart":3}}`)
+  tab.reload()
+  card = `a[href*="heart"]`
+  expect text_of(tab, "#tally") == "1 of 20 drawn, 3 of 60 stars"
+  expect tab.count(css("{card} .on")) == 27
+  tab.click("Numbers")
+  expect text_of(tab, "#tally") == "0 of 20 drawn, 0 of 60 stars"
+  expect tab.count(css("{card} .on")) == 29
+
+  tab.click(css(card))
+  make_drops(tab, "00← 00← 23← 46← 56←")
+  expect tab.count(css(".finish .earned")) == 2 and tab.count(css(".wheel.wanted")) == 27
+  tab.click("Next puzzle")
+  expect tab.address() == "/?puzzle=gem&by=numbers"
+  tab.visit("/?by=numbers")
+  expect text_of(tab, `h1, .modes [aria-pressed="true"]`) == "Gem | Numbers"
+
+  tab.click("Puzzles")
+  expect text_of(tab, "#tally") == "1 of 20 drawn, 2 of 60 stars"
+  expect tab.count(css("{card} .on")) == 27 and tab.count(css("{card} .earned")) == 2
+  tab.click("Picture")
+  expect text_of(tab, "#tally") == "1 of 20 drawn, 3 of 60 stars"
+}
+
+test "each mode resumes at its own level, but a switch there stays on the same one" {
+  tab = open_muted("/")
+  make_drops(tab, "23← 46← 56←")
+  expect tab.stored(:local, "carry-the-one.scores") == `{"best":{"heart":3}}`
+  tab.visit("/?by=numbers")
+  expect text_of(tab, "h1") == "Heart"
+  tab.click(css("a.name"))
+  expect text_of(tab, "h1") == "Gem"
+  tab.click("Numbers")
+  expect text_of(tab, "h1") == "Gem" and tab.address() == "/?puzzle=gem&by=numbers"
+}
+
+test "tabs that play in both modes at once keep the best score of each" {
+  (best, worse) = (open_muted("/?by=numbers"), open_tab("/?by=numbers"))
+  other = open_tab("/?puzzle=tick")
+  make_drops(worse, "00← 00← 23← 46←")
+  make_drops(best, "23← 46← 56←")
+  make_drops(other, "21↑ 25↓")
+  make_drops(worse, "56←")
+  for (tab, drawn) in [(worse, "Heart"), (other, "Tick")] {
+    tab.click("Puzzles")
+    expect text_of(tab, "#tally, .drawn strong") == "1 of 20 drawn, 3 of 60 stars | {drawn}"
+  }
 }

@@ -10,8 +10,8 @@ import ./stars { StarRow }
 import ./thumbnail { Thumbnail }
 
 pub view Gallery(mode: Mode) {
-  drawn = levels.all.count(level => progress.best_for(level) is not none)
-  earned = levels.all.sum(level => stars_of(level))
+  drawn = levels.all.count(level => progress.best_for(mode, level) is not none)
+  earned = levels.all.sum(level => stars_of(mode, level))
 
   <Frame title="Puzzles" mode={mode}>
     <main class="gallery">
@@ -46,7 +46,7 @@ pub view Gallery(mode: Mode) {
 }
 
 view Card(mode: Mode, level: Level) {
-  earned = stars_of(level)
+  earned = stars_of(mode, level)
   shown = if earned > 0 { level.picture.sketch } else { level.start[..] }
 
   <a class="level" class.drawn={earned > 0} href={mode.link("?puzzle={level.picture.name}")}>
@@ -62,7 +62,7 @@ view Card(mode: Mode, level: Level) {
   </a>
 }
 
-fn stars_of(level: Level) -> Int {
-  best = progress.best_for(level) else return 0
+fn stars_of(mode: Mode, level: Level) -> Int {
+  best = progress.best_for(mode, level) else return 0
   stars_for(best, level.par())
 }
