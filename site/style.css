@@ -11,6 +11,7 @@
   --faint: #9bb2b2;
   --gold: #ffc44d;
   --stray: #7fa6b5;
+  --met: #b6f5d9;
   --spark: #ff7a59;
   --paper: #f4ecd8;
   --digits: ui-monospace, "SF Mono", Menlo, Consolas, "DejaVu Sans Mono", monospace;

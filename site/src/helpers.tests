@@ -16,7 +16,11 @@ pub fn digits(tab: BrowserTab, width: Int) -> Text {
 }
 
 pub fn margin(tab: BrowserTab, side: Str) -> Text {
-  tab.texts(css(".margin-{side} text")).join(" ")
+  tab.texts(css(".margin-{side} > text")).join(" ")
+}
+
+pub fn goals(tab: BrowserTab, side: Str) -> Text {
+  tab.texts(css(".margin-{side} .goal text")).join(" ")
 }
 
 pub fn text_of(tab: BrowserTab, selector: Str) -> Text { tab.texts(css(selector)).join(" | ") }

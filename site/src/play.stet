@@ -77,7 +77,13 @@ pub view Play(
         if offers_link { <CopyLink/> }
       </Brief>
       <section>
-        <Machine layout={layout} lit={@play.lit} target={puzzle.target} heading={@heading}>
+        <Machine
+          layout={layout}
+          lit={@play.lit}
+          target={puzzle.target}
+          goals_from={if mode == :numbers { puzzle.target } else { none }}
+          heading={@heading}
+        >
           if @play.hint is some(:drop(step)) { <Beacon cell={step.cell}/> }
           if @aimed is some(drop) {
             <Preview layout={layout} drop={drop} carry={add_one(puzzle.board, game.lit, drop)}/>
@@ -102,7 +108,7 @@ pub view Play(
             <Buttons play={@play} on.run={run(value)}/>
           </div>
         }
-        <Notice play={@play}/>
+        <Notice play={@play} mode={mode}/>
       </section>
       <section><Tape grid={layout.grid} sums={@sums} is_preview={@aimed is not none}/></section>
     </main>
@@ -124,20 +130,32 @@ view Buttons(play: session, on.run: Action) {
   </div>
 }
 
-view Notice(play: session) {
+view Notice(play: session, mode: Mode) {
   <p class="notice" role="status">
     if play.has_hit_glass {
       "That cell is under glass. Send a carry to it."
     } else if play.hint is some(advice) {
       <Hint advice={advice} lit={play.game.lit} on.take_back={play.take_back(value)}/>
     } else {
-      <span class="sr-only">{report(play.game)}</span>
+      <span class="sr-only">{report(play.game, mode)}</span>
     }
   </p>
 }
 
 // What a screen reader says after each drop.
-fn report(game: Game) -> Text {
+fn report(game: Game, mode: Mode) -> Text {
+  if mode == :numbers { return report_goals(game) }
   if game.is_solved() { return verdict(game.drops.size, game.puzzle.par()) }
   "{game.missing()} to light, {game.strays()} to clear."
+}
+
+fn report_goals(game: Game) -> Text {
+  goals = Direction.all.flat_map(side => game.margin(side))
+  tally = "{goals.count(goal => goal.is_met())} of {goals.size} goals met"
+  if game.is_solved() {
+    return "{tally}. {verdict(game.drops.size, game.puzzle.par())}"
+  }
+
+  // Words that haven't changed aren't spoken, and a drop may leave the tally as it was.
+  "{tally} after {game.drops.size.with_noun("drop", "drops")}."
 }

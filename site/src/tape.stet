@@ -1,7 +1,6 @@
 // The adding machine's paper tape, which writes a drop out as arithmetic.
 import ./rules/grid { Grid }
 import ./rules/sums { Sum }
-import ./rules/totals { Line }
 
 pub view Tape(grid: Grid, sums: [Sum], is_preview: Bool) {
   <div class="tape">
@@ -29,7 +28,7 @@ view Entry(grid: Grid, sums: [Sum], index: Int) {
   sum = sums[index]
 
   <div class="sum">
-    <h3>"{name_of(sum.line)} {sum.line.heading.arrow}"</h3>
+    <h3>"{sum.line.title()} {sum.line.heading.arrow}"</h3>
     if index == 0 {
       places = sum.line.length(grid)
       <Figure sign="" amount={sum.before} places={places}/>
@@ -50,11 +49,6 @@ view Figure(sign: Str, amount: Int, places: Int) {
   </p>
 }
 
-fn name_of(line: Line) -> Text {
-  kind = if line.heading.is_horizontal() { "Row" } else { "Column" }
-  "{kind} {line.index + 1}"
-}
-
 fn remark_on(sum: Sum, next: read Sum?) -> Text? {
   turn = if sum.is_turned { "round the bend and " } else { "" }
   way_out = match sum.ending {
@@ -66,5 +60,5 @@ fn remark_on(sum: Sum, next: read Sum?) -> Text? {
 
   remark = "{sum.carried} goes {way_out}, leaving {sum.after}"
   entered = next else return remark
-  "{remark}. The carried one is worth {entered.added} in {name_of(entered.line).lower_ascii()}."
+  "{remark}. The carried one is worth {entered.added} in {entered.line.title().lower_ascii()}."
 }

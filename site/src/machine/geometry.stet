@@ -11,6 +11,10 @@ const drain_offset = 6
 const first_lane = 26
 const lane_width = 12
 
+// How far a goal is below its total, and how much further it reaches to each side.
+const goal_drop = 42
+const goal_overhang = 14
+
 pub data Point { x: Int, y: Int }
 
 pub fn center(cell: Cell) -> Point {
@@ -69,12 +73,25 @@ fn total_offset(layout: Layout, heading: Direction) -> Int {
   if heading.is_horizontal() { 55 + lane_width * layout.pipes.size } else { 44 }
 }
 
-pub fn total_position(layout: Layout, line: Line) -> Point {
-  beyond(exit_of(layout.grid, line), total_offset(layout, line.heading))
+pub fn total_position(layout: Layout, line: Line, has_goals: Bool) -> Point {
+  if not has_goals {
+    return beyond(exit_of(layout.grid, line), total_offset(layout, line.heading))
+  }
+
+  goal = goal_position(layout, line)
+  Point { ..goal, y: goal.y - goal_drop }
 }
 
-pub fn view_box(layout: Layout) -> Text {
-  (side, top) = (total_offset(layout, :left) + 42, total_offset(layout, :up) + 28)
+// A goal goes under its total, since a phone has more height to spare than width.
+pub fn goal_position(layout: Layout, line: Line) -> Point {
+  room = if line.heading.is_horizontal() { goal_overhang } else { goal_drop / 2 }
+  between = beyond(exit_of(layout.grid, line), total_offset(layout, line.heading) + room)
+  Point { ..between, y: between.y + goal_drop / 2 }
+}
+
+pub fn view_box(layout: Layout, has_goals: Bool) -> Text {
+  side = total_offset(layout, :left) + 42 + (if has_goals { 2 * goal_overhang } else { 0 })
+  top = total_offset(layout, :up) + 28 + (if has_goals { goal_drop } else { 0 })
   "{-side} {-top} {layout.grid.width * pitch + 2 * side} {layout.grid.height * pitch + 2 * top}"
 }
 

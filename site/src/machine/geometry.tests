@@ -22,17 +22,26 @@ test "a carry that drains is drawn as far as its drain" {
   expect path_through(hop_route(two_rows(), step_at(0, 0, :left))) == "M24 50L-6 50"
 }
 
-test "on any board, every drain, pipe and total is inside the picture" (seed: u32) {
+test "on any board, every drain, pipe, total and goal is inside the picture" (
+  seed: u32,
+  has_goals: Bool,
+) {
   var rng = random.new(seed)
   layout = any_board(edit rng).layout
-  [left, top, width, height] = view_box(layout).words().list().filter_map(it => it.to_int()) else {
+  [left, top, width, height] = view_box(layout, has_goals)
+      .words()
+      .list()
+      .filter_map(it => it.to_int()) else {
     panic("a view box has four numbers")
   }
 
   var points = drains(layout)
   for index in 0..layout.pipes.size { points.extend(pipe_route(layout, index)) }
   for side in Direction.all {
-    points.extend(lines(layout.grid, side).map(line => total_position(layout, line)))
+    points.extend(lines(layout.grid, side).map(line => total_position(layout, line, has_goals)))
+    if has_goals {
+      points.extend(lines(layout.grid, side).map(line => goal_position(layout, line)))
+    }
   }
 
   // A total's digits reach about this far from its middle.

@@ -1,18 +1,27 @@
 // Draws a board. Its children are drawn on top, in the same coordinates.
+import ../rules/goals { standings }
 import ../rules/grid { Direction, Lights }
 import ../rules/layout { Layout }
 import ../rules/totals { lines, total }
-import ./geometry { drains, path_through, pipe_route, total_position, view_box }
+import ./geometry { drains, goal_position, path_through, pipe_route, total_position, view_box }
+import ./goal { Goal }
 import ./wheel { DrumShading, Wheel }
 
+// The cells show the picture `target`, and the margins show the goals of the picture `goals_from`.
 pub view Machine(
   layout: Layout,
   lit: Lights,
   target: read Lights?,
+  goals_from: read Lights? = none,
   heading: Direction,
   children: view(),
 ) {
-  <svg class="machine" viewBox={view_box(layout)} role="group" aria-label="Board">
+  <svg
+    class="machine"
+    viewBox={view_box(layout, goals_from is not none)}
+    role="group"
+    aria-label="Board"
+  >
     <defs><DrumShading/></defs>
     <g aria-hidden="true">
       <Plumbing layout={layout}/>
@@ -26,7 +35,13 @@ pub view Machine(
       }
     </g>
     for side in Direction.all {
-      <Margin layout={layout} lit={lit} side={side} is_ahead={side == heading}/>
+      <Margin
+        layout={layout}
+        lit={lit}
+        goals_from={goals_from}
+        side={side}
+        is_ahead={side == heading}
+      />
     }
     children()
   </svg>
@@ -46,7 +61,15 @@ view Plumbing(layout: Layout) {
   }
 }
 
-view Margin(layout: Layout, lit: Lights, side: Direction, is_ahead: Bool) {
+view Margin(
+  layout: Layout,
+  lit: Lights,
+  goals_from: read Lights?,
+  side: Direction,
+  is_ahead: Bool,
+) {
+  has_goals = goals_from is not none
+
   <g
     class="margin margin-{side.name}"
     class.ahead={is_ahead}
@@ -54,9 +77,14 @@ view Margin(layout: Layout, lit: Lights, side: Direction, is_ahead: Bool) {
     aria-label="Totals, carrying {side.name}"
   >
     for line in lines(layout.grid, side) key line.index {
-      at = total_position(layout, line)
+      at = total_position(layout, line, has_goals)
       amount = total(layout.grid, lit, line)
-      <text key={amount} x={at.x} y={at.y}>"{amount}"</text>
+      <text key={amount} x={at.x} y={at.y} aria-hidden={has_goals}>"{amount}"</text>
+    }
+    if goals_from is some(picture) {
+      for standing in standings(layout.grid, lit, picture, side) key standing.line.index {
+        <Goal standing={standing} at={goal_position(layout, standing.line)}/>
+      }
     }
   </g>
 }

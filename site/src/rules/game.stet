@@ -1,6 +1,7 @@
 // One attempt at a puzzle.
 import ./carry { Carry, add_one }
-import ./grid { Cell, Lights }
+import ./goals { Standing, standings }
+import ./grid { Cell, Direction, Lights }
 import ./layout { Step }
 import ./puzzle { Puzzle, can_drop_on, drawing, replay }
 import ./sums { Sum, sums_of }
@@ -29,6 +30,10 @@ pub fn Game.is_solved(self) -> Bool {
 // How many of the picture's cells are still dark, and how many others are lit.
 pub fn Game.missing(self) -> Int { @puzzle.target.count(cell => not @lit.has(cell)) }
 pub fn Game.strays(self) -> Int { @lit.count(cell => not @puzzle.target.has(cell)) }
+
+pub fn Game.margin(self, side: Direction) -> List<Standing> {
+  standings(@puzzle.grid(), @lit, @puzzle.target, side)
+}
 
 pub fn Game.allows(self, cell: Cell) -> Bool {
   can_drop_on(@puzzle.board, cell) and not @is_solved()

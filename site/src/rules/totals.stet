@@ -13,6 +13,11 @@ pub fn line_of(step: Step) -> Line {
   Line { heading: step.heading, index }
 }
 
+pub fn Line.title(self) -> Text {
+  kind = if @heading.is_horizontal() { "Row" } else { "Column" }
+  "{kind} {@index + 1}"
+}
+
 pub fn Line.has(self, cell: Cell) -> Bool { line_of(Step { cell, heading: @heading }) == self }
 
 pub fn Line.length(self, grid: Grid) -> Int {
