@@ -54,6 +54,15 @@ h1, h2, h3, p { margin: 0 }
 .controls .row { --gap: 0.15rem }
 .notice { min-height: 1.5em; color: #a5f2d2; font-size: 0.95rem; text-align: center }
 
+/* With three columns, the tape has one to itself, and the ledger or puzzle maker goes on the left. */
+@media (width > 1100px) {
+  .bench { grid-template-rows: auto 1fr; row-gap: 1rem }
+  .bench > :nth-child(2) { grid-area: 1 / 2 / 3 }
+  .bench > .papers { display: contents }
+  .papers > * { grid-area: 2 / 1 }
+  .papers > .tape { grid-area: 1 / 3 / 3 }
+}
+
 @media (max-width: 1100px) {
   .bench { grid-template-columns: 15rem minmax(0, 1fr); grid-template-rows: auto 1fr; gap: 1.5rem }
   .bench > :nth-child(2) { grid-row: span 2 }

@@ -8,6 +8,7 @@ import ./copy_link { CopyLink }
 import ./finish { Finish, verdict }
 import ./frame { Frame }
 import ./hint { Hint }
+import ./ledger { Ledger }
 import ./machine/keypad { Keypad }
 import ./machine/machine { Machine }
 import ./machine/trails { Beacon, Preview, Sparks }
@@ -110,7 +111,12 @@ pub view Play(
         }
         <Notice play={@play} mode={mode}/>
       </section>
-      <section><Tape grid={layout.grid} sums={@sums} is_preview={@aimed is not none}/></section>
+      <section class="papers">
+        if mode == :numbers {
+          <Ledger puzzle={puzzle} lit={@play.lit} heading={@heading}/>
+        }
+        <Tape grid={layout.grid} sums={@sums} is_preview={@aimed is not none}/>
+      </section>
     </main>
   </Frame>
 }
