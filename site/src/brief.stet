@@ -1,9 +1,18 @@
 import ./mode { Mode, ModeSwitch }
 import ./rules/game { Game }
+import ./rules/grid { Lights }
 import ./thumbnail { Thumbnail }
 
 // What to draw, and how it's going.
-pub view Brief(game: Game, mode: Mode, address: Href, caption: Str, tip: Str, children: view()) {
+pub view Brief(
+  game: Game,
+  picture: read Lights?,
+  mode: Mode,
+  address: Href,
+  caption: Str,
+  tip: Str,
+  children: view(),
+) {
   puzzle = game.puzzle
 
   <section class="brief">
@@ -13,9 +22,11 @@ pub view Brief(game: Game, mode: Mode, address: Href, caption: Str, tip: Str, ch
     </header>
     <ModeSwitch mode={mode} address={address}/>
     <p class="tip">{tip}</p>
-    <div class="target">
-      <Thumbnail grid={puzzle.grid()} lit={puzzle.target} label="The picture to draw"/>
-    </div>
+    if picture is some(target) {
+      <div class="target">
+        <Thumbnail grid={puzzle.grid()} lit={target} label="The picture to draw"/>
+      </div>
+    }
     <dl>
       <div>
         <dt class="eyebrow">"Drops"</dt>

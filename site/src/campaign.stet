@@ -13,7 +13,7 @@ pub view LevelScreen(mode: Mode, index: Int) {
     mode={mode}
     address="?puzzle={level.picture.name}"
     caption="{index + 1} of {levels.all.size} · {level.chapter.title}"
-    tip={level.tip}
+    tip={if mode == :numbers { level.numbers_tip else level.tip } else { level.tip }}
     on.solve={progress.record(mode, level, value)}
   >
     if levels.all.get(index + 1) is some(next) {

@@ -15,7 +15,7 @@ import ./machine/trails { Beacon, Preview, Sparks }
 import ./mode { Mode }
 import ./rules/carry { add_one }
 import ./rules/game { Game }
-import ./rules/grid { Cell, Direction }
+import ./rules/grid { Cell, Direction, Lights }
 import ./rules/layout { Step }
 import ./rules/puzzle { Puzzle }
 import ./rules/sums { sums_of }
@@ -38,6 +38,13 @@ pub view Play(
   var listener = shortcuts.Listener()
   var heading = Direction.left
   var aim: Cell? = none
+
+  // Numbers keeps the picture back until it's drawn.
+  live shown_picture: Lights? = if mode == :picture or @play.is_finished {
+    puzzle.target
+  } else {
+    none
+  }
 
   // The drop that a press would make now.
   live aimed: Step? = if @aim is some(cell) and @play.carry is none and @play.game.allows(cell) {
@@ -74,14 +81,21 @@ pub view Play(
     on.keydown={if @listener.press(event, puzzle_commands) is some(id) { run(id) }}
   >
     <main class="bench" class.solved={@play.is_finished}>
-      <Brief game={game} mode={mode} address={address} caption={caption} tip={tip}>
+      <Brief
+        game={game}
+        picture={@shown_picture}
+        mode={mode}
+        address={address}
+        caption={caption}
+        tip={tip}
+      >
         if offers_link { <CopyLink/> }
       </Brief>
       <section>
         <Machine
           layout={layout}
           lit={@play.lit}
-          target={puzzle.target}
+          target={@shown_picture}
           goals_from={if mode == :numbers { puzzle.target } else { none }}
           heading={@heading}
         >
@@ -93,7 +107,7 @@ pub view Play(
           <Keypad
             layout={layout}
             lit={game.lit}
-            target={puzzle.target}
+            target={@shown_picture}
             aim={edit @aim}
             heading={edit @heading}
             on.press={@play.drop(Step { cell: value, heading: @heading })}
@@ -112,7 +126,7 @@ pub view Play(
         <Notice play={@play} mode={mode}/>
       </section>
       <section class="papers">
-        if mode == :numbers {
+        if @shown_picture is none {
           <Ledger puzzle={puzzle} lit={@play.lit} heading={@heading}/>
         }
         <Tape grid={layout.grid} sums={@sums} is_preview={@aimed is not none}/>

@@ -18,7 +18,7 @@ pub view SharedPuzzle(mode: Mode, title: Str, code: Str) {
         address={address_of(title, code)}
         caption="Made in the workshop"
         offers_link={true}
-        tip="Light the outlined cells, and no others. A one that's dropped on a lit cell carries onward."
+        tip="{task_in(mode)} A one that's dropped on a lit cell carries onward."
       >
         <a class="button primary" href="?workshop" autofocus>"Make your own"</a>
       </Play>
@@ -29,6 +29,11 @@ pub view SharedPuzzle(mode: Mode, title: Str, code: Str) {
       reason="A carry could circle forever on this board, so it can't be played."
     />
   }
+}
+
+table task_in(mode: Mode) -> Str {
+  :picture => "Light the outlined cells, and no others."
+  :numbers => "Bring each total to the goal under it."
 }
 
 fn address_of(title: Str, code: Str) -> Href {

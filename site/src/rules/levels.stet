@@ -17,6 +17,8 @@ pub data Level {
   picture: Picture,
   chapter: Chapter,
   tip: Text,
+  // Other words for Numbers, if the tip relies on seeing the picture or tells of it.
+  numbers_tip: Text? = none,
   layout: Text,
   start: Text,
   pipes: List<Pipe> = [],
@@ -36,6 +38,7 @@ pub const all: List<Level> = [
     picture: :heart,
     chapter: :straight,
     tip: "Light the outlines and clear the blue. Press a cell to add one, and a lit cell carries.",
+    numbers_tip: "Bring each total to the goal under it. Press a cell to add one, and a lit cell carries.",
     layout: `....... ....... ....... ....... ....... .......`,
     start: ".##.##. ####### ###.### .#####. ..##.## ....###",
     solution: "23← 46← 56←",
@@ -60,6 +63,7 @@ pub const all: List<Level> = [
     picture: :key,
     chapter: :straight,
     tip: "Order matters. Sometimes you have to spoil the picture to finish it.",
+    numbers_tip: "Order matters. Sometimes you have to move away from one goal to reach another.",
     layout: `....... ....... ....... ....... .......`,
     start: ".#####. ##.#### #.####. ###.#.. ......#",
     solution: "01→ 06↓ 15← 46↑",
@@ -122,6 +126,7 @@ pub const all: List<Level> = [
     picture: :teacup,
     chapter: :overflow,
     tip: "Start from a dark cell of the picture, and trace the track backward.",
+    numbers_tip: "Work out where a line's goal needs a one, and trace the track backward.",
     layout: `......\ ....... ....... ....... ....... ....../`,
     start: ".#.#### .####.# ######. #####.# ####### .##.###",
     pipes: [Pipe { from: left_of(1), to: right_of(0) }, Pipe { from: left_of(5), to: right_of(4) }],
@@ -131,6 +136,7 @@ pub const all: List<Level> = [
     picture: :anchor,
     chapter: :overflow,
     tip: "Make each drop do two jobs: clear some strays, and land somewhere useful.",
+    numbers_tip: "Make each drop do two jobs: lower totals that are too high, and land somewhere useful.",
     layout: `....... ....... ./...\. ....... ....... ....... .......`,
     start: "#.##... .###.#. ##.#### ####### #..##.# ##.#### .####..",
     pipes: [Pipe { from: left_of(0), to: left_of(3) }, Pipe { from: right_of(2), to: right_of(3) }],
@@ -149,6 +155,7 @@ pub const all: List<Level> = [
     picture: :eye,
     chapter: :glass,
     tip: "What's under the glass has to be swept out from the side.",
+    numbers_tip: "The ledger ignores glass, so you may have to send a carry in from the side.",
     layout: `....... ..ooo.. ..ooo.. ..ooo.. .......`,
     start: "..####. ..##### ####.## .#...#. ..###..",
     solution: "16← 05↓ 21→ 25←",
@@ -183,6 +190,7 @@ pub const all: List<Level> = [
     picture: :cat,
     chapter: :everything,
     tip: "Five cells are dark, so only one of your six drops can be spared.",
+    numbers_tip: "Write each goal in binary, and plan where your carries have to land.",
     layout: `..../.\ ooo.... ooo./.. ....... ....... ...\...`,
     start: "#.#.##. ###.#.. #####.# ######. .#..#.# #.#####",
     pipes: [Pipe { from: left_of(3), to: left_of(5) }, Pipe { from: right_of(4), to: right_of(5) }],
@@ -205,6 +213,7 @@ pub const all: List<Level> = [
     picture: :invader,
     chapter: :everything,
     tip: "Six dark cells, and seven drops. Good luck!",
+    numbers_tip: "Twenty-eight goals, and seven drops. Good luck!",
     layout: `/..\..\ ....... ..ooo.. ..ooo.. ....... .../... .\.../.`,
     start: ".###..# ..####. #.#.#.# ##.#.## ###.### #...#.# ###.###",
     pipes: [
