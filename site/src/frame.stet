@@ -7,11 +7,11 @@ import ./mode { Mode }
 import ./sound
 
 // Each screen draws its own frame, since only the outermost element hears every key. The help lists
-// `keys`.
+// `keys`, or else a puzzle's.
 pub view Frame(
   title: Str,
   mode: Mode = :picture,
-  keys: [Command<Action>] = puzzle_commands,
+  keys: List<Command<Action>>? = none,
   children: view(),
   ...div,
 ) {
@@ -49,7 +49,9 @@ pub view Frame(
       </nav>
     </header>
     children()
-    if @shows_help { <Help keys={keys} on.close={@shows_help = false}/> }
+    if @shows_help {
+      <Help keys={keys else puzzle_commands(mode)} on.close={@shows_help = false}/>
+    }
     <tooltips.Tooltips/>
   </div>
 }

@@ -33,8 +33,15 @@ test "the help lists Restart and Hint on a puzzle, but not in the workshop" {
   expect keys_in_help(open_tab("/?workshop")).join("") == "AWSDZY"
 }
 
+test "the help lists P only in Numbers" {
+  tab = open_tab(each("/?by=numbers", "/?gallery&by=numbers"))
+  expect keys_in_help(tab).join("") == "AWSDZYRHP"
+  tab.click("Picture")
+  expect keys_in_help(tab).join("") == "AWSDZYRH"
+}
+
 test "on each screen that has a board, every key in the help does something" {
-  tab = open_tab(each("/?puzzle=heart", "/?workshop"))
+  tab = open_tab(each("/?puzzle=heart", "/?puzzle=heart&by=numbers", "/?workshop"))
   tab.click("Sound")
   make_drops(tab, "56→")
   tab.hover("Sound")

@@ -13,6 +13,7 @@ import ./machine/keypad { Keypad }
 import ./machine/machine { Machine }
 import ./machine/trails { Beacon, Preview, Sparks }
 import ./mode { Mode }
+import ./pencil { Mark, pencil }
 import ./rules/carry { add_one }
 import ./rules/game { Game }
 import ./rules/grid { Cell, Direction, Lights }
@@ -35,6 +36,7 @@ pub view Play(
   children: view(),
 ) {
   live play = session(puzzle, on.solve: on.solve(value))
+  live notes = pencil()
   var listener = shortcuts.Listener()
   var heading = Direction.left
   var aim: Cell? = none
@@ -46,8 +48,11 @@ pub view Play(
     none
   }
 
+  live shown_marks = if @play.is_finished { Set<Cell>() } else { @notes.marks }
+  live is_idle = @play.carry is none and not @notes.is_on
+
   // The drop that a press would make now.
-  live aimed: Step? = if @aim is some(cell) and @play.carry is none and @play.game.allows(cell) {
+  live aimed: Step? = if @aim is some(cell) and @is_idle and @play.game.allows(cell) {
     Step { cell, heading: @heading }
   } else {
     none
@@ -67,8 +72,20 @@ pub view Play(
       :restart => @play.take_back(@play.game.drops.size)
       :hint => {
         @play.ask_for_hint()
-        if @play.hint is some(:drop(step)) { @heading = step.heading }
+        if @play.hint is some(:drop(step)) {
+          @heading = step.heading
+          @notes.put_down()
+        }
       }
+      :pencil => if not @play.is_finished { @notes.toggle() }
+    }
+  }
+
+  fn press(cell: Cell) {
+    if not @notes.is_on {
+      @play.drop(Step { cell, heading: @heading })
+    } else if not @play.is_finished {
+      @notes.press(cell)
     }
   }
 
@@ -78,7 +95,7 @@ pub view Play(
   <Frame
     title={puzzle.title}
     mode={mode}
-    on.keydown={if @listener.press(event, puzzle_commands) is some(id) { run(id) }}
+    on.keydown={if @listener.press(event, puzzle_commands(mode)) is some(id) { run(id) }}
   >
     <main class="bench" class.solved={@play.is_finished}>
       <Brief
@@ -99,6 +116,7 @@ pub view Play(
           goals_from={if mode == :numbers { puzzle.target } else { none }}
           heading={@heading}
         >
+          for cell in @shown_marks key (cell.row, cell.column) { <Mark cell={cell}/> }
           if @play.hint is some(:drop(step)) { <Beacon cell={step.cell}/> }
           if @aimed is some(drop) {
             <Preview layout={layout} drop={drop} carry={add_one(puzzle.board, game.lit, drop)}/>
@@ -108,9 +126,10 @@ pub view Play(
             layout={layout}
             lit={game.lit}
             target={@shown_picture}
+            marks={@shown_marks}
             aim={edit @aim}
             heading={edit @heading}
-            on.press={@play.drop(Step { cell: value, heading: @heading })}
+            on.press={press(value)}
           />
         </Machine>
         if @play.is_finished {
@@ -120,7 +139,7 @@ pub view Play(
         } else {
           <div class="controls">
             <Compass heading={edit @heading}/>
-            <Buttons play={@play} on.run={run(value)}/>
+            <Buttons play={@play} mode={mode} notes={@notes} on.run={run(value)}/>
           </div>
         }
         <Notice play={@play} mode={mode}/>
@@ -135,8 +154,13 @@ pub view Play(
   </Frame>
 }
 
-view Buttons(play: session, on.run: Action) {
+view Buttons(play: session, mode: Mode, notes: pencil, on.run: Action) {
   <div class="row">
+    if mode == :numbers {
+      <ToolButton label="Pencil" aria-pressed={notes.is_on} on.click={on.run(:pencil)}>
+        <Icon name={icons.pencil}/>
+      </ToolButton>
+    }
     <ToolButton label="Undo" disabled={not play.history.can_undo()} on.click={on.run(:undo)}>
       <Icon name={icons.undo_2}/>
     </ToolButton>

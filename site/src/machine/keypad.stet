@@ -13,6 +13,7 @@ pub view Keypad(
   layout: Layout,
   lit: Lights,
   target: read Lights?,
+  marks: Set<Cell> = Set(),
   edit aim: Cell?,
   edit heading: Direction,
   on.press: Cell,
@@ -90,7 +91,7 @@ pub view Keypad(
       height={pitch}
       rx="20"
       role="button"
-      aria-label={describe(layout, lit, target, cell)}
+      aria-label={describe(layout, lit, target, marks, cell)}
       tabindex={if cell == @cursor { 0 } else { -1 }}
       on.focus={@cursor = cell}
       on.keydown={hear_key(cell, event)}
@@ -113,10 +114,17 @@ fn direction_of(key: Str) -> Direction? {
 
 pub fn name_of(cell: Cell) -> Text { "row {cell.row + 1}, column {cell.column + 1}" }
 
-fn describe(layout: Layout, lit: Lights, target: read Lights?, cell: Cell) -> Text {
+fn describe(
+  layout: Layout,
+  lit: Lights,
+  target: read Lights?,
+  marks: Set<Cell>,
+  cell: Cell,
+) -> Text {
   var words = "{name_of(cell)}: {if lit.has(cell) { "lit" } else { "dark" }}"
   if target is some(picture) and picture.has(cell) { words += ", in the picture" }
   if layout.bends.get(cell) is some(bend) { words += ", {bend.name} bend" }
   if layout.glass.has(cell) { words += ", under glass" }
+  if marks.has(cell) { words += ", marked" }
   words
 }

@@ -1,0 +1,1 @@
+button[aria-pressed="true"] { color: var(--night); background: var(--ink) }
