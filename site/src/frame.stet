@@ -50,7 +50,7 @@ pub view Frame(
     </header>
     children()
     if @shows_help {
-      <Help keys={keys else puzzle_commands(mode)} on.close={@shows_help = false}/>
+      <Help mode={mode} keys={keys else puzzle_commands(mode)} on.close={@shows_help = false}/>
     }
     <tooltips.Tooltips/>
   </div>

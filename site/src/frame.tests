@@ -40,6 +40,14 @@ test "the help lists P only in Numbers" {
   expect keys_in_help(tab).join("") == "AWSDZYRH"
 }
 
+test "the help explains Numbers, and has samples of outlines and blue only in Picture" {
+  (address, samples) = each(("/", 3), ("/?by=numbers", 0))
+  tab = open_tab(address)
+  tab.click("How to play")
+  expect tab.has_text(css("dialog"), "In Numbers, the picture is hidden until you draw it.")
+  expect tab.count(css("dialog .wanted, dialog .stray")) == samples
+}
+
 test "on each screen that has a board, every key in the help does something" {
   tab = open_tab(each("/?puzzle=heart", "/?puzzle=heart&by=numbers", "/?workshop"))
   tab.click("Sound")
