@@ -1,8 +1,12 @@
-import test_tabs { css, open_tab }
+import test_tabs { BrowserTab, css, open_tab }
+import ./helpers { cell, follow_hints, open_muted }
 
 with test_tabs
 
-const screens = ["/", "/?puzzle=rocket", "/?gallery", "/?workshop", "/?lucky=fiendish&number=99999"]
+const screens = [
+  "/", "/?puzzle=rocket", "/?gallery", "/?workshop", "/?lucky=fiendish&number=99999",
+  "/?puzzle=rocket&by=numbers",
+]
 
 test "every screen fits a small phone, and so does the help" {
   set_time_limit(120s)
@@ -23,4 +27,51 @@ test "a puzzle from the foot of the gallery opens at its top" {
   tab.resize(360, 560)
   tab.click(css(`a[href$="invader"]`))
   expect tab.bounding_box(css("h1")).y > 0.0
+}
+
+fn is_in_view(tab: BrowserTab, selector: Str, width: F64, height: F64) -> Bool {
+  boxes = tab.bounding_boxes(css(selector))
+  not boxes.is_empty() and boxes.all(box => {
+    box.x >= 0.0 and box.y >= 0.0 and box.x + box.width <= width and box.y + box.height <= height
+  })
+}
+
+test "on a phone, no total or goal lies over anything, and cells keep four fifths of their width" {
+  set_time_limit(120s)
+  (query, goals) = each(("puzzle=invader", 28), ("puzzle=heart", 26), ("shared=0..1-00l", 4))
+  tab = open_tab("/?{query}")
+  tab.resize(390, 844)
+  usual_width = tab.bounding_box(cell(0, 0)).width
+  tab.click("Numbers")
+  expect tab.bounding_box(cell(0, 0)).width >= 0.8 * usual_width
+  expect is_in_view(tab, ".machine, .controls button, .brief dd", 390.0, 844.0)
+  expect not tab.overflows_horizontally(css("html"))
+
+  // The totals that a carry runs toward are larger.
+  for heading in ["left", "up", "down", "right"] {
+    tab.click("Carry {heading}")
+    numbers = tab.bounding_boxes(css(".margin > text, .goal"))
+    parts = numbers + tab.bounding_boxes(css(".casing, .drain, .key"))
+    expect numbers.size == 2 * goals and is_in_view(tab, ".margin", 390.0, 844.0)
+    for number in numbers {
+      expect number.height >= 10.0 and parts.filter(part => part.overlaps(number)) == [number]
+    }
+  }
+}
+
+test "at 1280 by 800 everything fits in either mode, before and after a win" {
+  set_time_limit(120s)
+  (query, par) = each(
+    ("puzzle=invader", 7),
+    ("lucky=gentle&number=7", 3),
+    ("title={"W".repeat(24)}&shared={List.filled(7, "1111111").join("-")}..1-06r", 1),
+  )
+  tab = open_muted("/?{query}{each("", "&by=numbers")}")
+  tab.resize(1280, 800)
+  for drops in [0, par] {
+    follow_hints(tab, drops)
+    expect is_in_view(tab, ".machine, .tape", 1280.0, 800.0)
+    expect is_in_view(tab, ".ledger dd, .target", 1280.0, 800.0)
+    expect tab.bounding_box(css("html")).height == 800.0
+  }
 }

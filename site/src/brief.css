@@ -21,6 +21,8 @@ dd span { display: block; animation: count 0.25s ease-out }
 
 @media (max-width: 740px) {
   .brief { grid-template-columns: minmax(0, 1fr) 6rem; padding: 0 0.4rem }
+  /* This keeps a hidden picture's place, so that the board doesn't move when it appears. */
+  .brief::before { content: ""; grid-area: 1 / 2 / 3; height: 6rem }
   .brief > :global(button) { grid-column: 1 / -1 }
   .target { grid-area: 1 / 2 / 3; height: 6rem; padding: 0.5rem }
   .brief > :global(.modes) { grid-area: 3 / 1 / 4 / 3 }

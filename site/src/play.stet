@@ -137,7 +137,7 @@ pub view Play(
             children()
           </Finish>
         } else {
-          <div class="controls">
+          <div class="controls" class.with-pencil={mode == :numbers}>
             <Compass heading={edit @heading}/>
             <Buttons play={@play} mode={mode} notes={@notes} on.run={run(value)}/>
           </div>
