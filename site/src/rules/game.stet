@@ -1,9 +1,9 @@
 // One attempt at a puzzle.
 import ./carry { Carry, add_one }
-import ./goals { Standing, standings }
+import ./goals { Standing, one_margin_decides, standings }
 import ./grid { Cell, Direction, Lights }
 import ./layout { Step }
-import ./puzzle { Puzzle, can_drop_on, drawing, replay }
+import ./puzzle { Puzzle, can_drop_on, differ_only_on, drawing, replay }
 import ./sums { Sum, sums_of }
 import ./totals { total }
 
@@ -14,6 +14,8 @@ pub type Game {
 }
   // The lights are what the drops have drawn, so no drop goes uncounted.
   claim drawing(@puzzle.board, @puzzle.start, @drops) is some(drawn) and identical(drawn, @lit)
+  // The margins see every cell that could be wrong.
+  claim differ_only_on(@puzzle.grid(), @lit, @puzzle.target)
 
 pub fn Game.new(puzzle: Puzzle) -> Game {
   claim identical(result.puzzle, puzzle) and result.drops.is_empty() and not result.is_solved()
@@ -32,6 +34,9 @@ pub fn Game.missing(self) -> Int { @puzzle.target.count(cell => not @lit.has(cel
 pub fn Game.strays(self) -> Int { @lit.count(cell => not @puzzle.target.has(cell)) }
 
 pub fn Game.margin(self, side: Direction) -> List<Standing> {
+  claim result.all(it => it.is_met()) == @is_solved()
+
+  proof one_margin_decides(@puzzle.grid(), @lit, @puzzle.target, side)
   standings(@puzzle.grid(), @lit, @puzzle.target, side)
 }
 

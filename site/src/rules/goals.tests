@@ -1,5 +1,4 @@
 import random
-import ./grid { Cell }
 import ./helpers { any_board, any_lights }
 import ./sketch { grid_of, lights }
 

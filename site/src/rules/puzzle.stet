@@ -13,6 +13,11 @@ pub type Puzzle {
 }
   claim drawing(@board, @start, @solution) is some(drawn) and drawn.same_as(@target)
   claim not @start.same_as(@target)
+  claim differ_only_on(@board.layout.grid, @start, @target)
+
+pub spec fn differ_only_on(grid: Grid, one: Lights, other: Lights) -> Bool {
+  every cell: Cell { grid.has(cell) or one.has(cell) == other.has(cell) }
+}
 
 // The target is whatever the drops draw. Returns none if one isn't allowed, or nothing changes.
 pub fn Puzzle.drawn_by(title: Str, board: Board, start: Lights, solution: [Step]) -> Puzzle? {
@@ -46,10 +51,12 @@ pub spec fn drawing(board: Board, start: Lights, drops: [Step]) -> Lights? {
 pub fn replay(board: Board, start: Lights, drops: [Step]) -> Lights? {
   claim never panics
   claim identical(result, drawing(board, start, drops))
+  claim if result is some(drawn) { differ_only_on(board.layout.grid, start, drawn) }
 
   var lit = start
   for at, drop in drops {
     invariant identical(some(lit), drawing(board, start, drops[..at]))
+    invariant differ_only_on(board.layout.grid, start, lit)
 
     if not can_drop_on(board, drop.cell) { return none }
     lit = add_one(board, lit, drop).after

@@ -221,3 +221,33 @@ pub proof fn lighting_adds(grid: Grid, before: Lights, after: Lights, line: Line
 
   ripple_adds(grid, before, after, line, place, place, line.length(grid))
 }
+
+// Two boards give a line the same total just when they light the same cells of it.
+pub proof fn totals_tell_lights_apart(grid: Grid, one: Lights, other: Lights, line: Line) {
+  require lines(grid, line.heading).has(line)
+  claim (total(grid, one, line) == total(grid, other, line)) == (every cell: Cell {
+    if grid.has(cell) and line.has(cell) { one.has(cell) == other.has(cell) }
+  })
+
+  low_totals_tell_lights_apart(grid, one, other, line, line.length(grid))
+}
+
+proof fn low_totals_tell_lights_apart(
+  grid: Grid,
+  one: Lights,
+  other: Lights,
+  line: Line,
+  places: Int,
+) {
+  require lines(grid, line.heading).has(line) and 0 <= places <= line.length(grid)
+  claim (low_total(grid, one, line, places) == low_total(grid, other, line, places))
+    == (every cell: Cell {
+      if grid.has(cell) and line.has(cell) and line.place_of(grid, cell) < places {
+        one.has(cell) == other.has(cell)
+      }
+    })
+
+  if places > 0 {
+    low_totals_tell_lights_apart(grid, one, other, line, places - 1)
+  }
+}
