@@ -59,3 +59,11 @@ test "on each screen that has a board, every key in the help does something" {
     expect (key, tab.screen() != before) == (key, true)
   }
 }
+
+test "at 1280 by 800, all of the help is in view" {
+  tab = open_tab("/?by=numbers")
+  tab.resize(1280, 800)
+  tab.click("How to play")
+  (help, last) = (tab.bounding_box(css("dialog")), tab.bounding_box("Got it"))
+  expect last.y + last.height + 16.0 < help.y + help.height
+}

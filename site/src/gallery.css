@@ -8,7 +8,7 @@
 }
 
 header, h2 { grid-column: 1 / -1 }
-header { display: flex; flex-wrap: wrap; align-items: baseline; gap: 0 1.25rem }
+header { display: flex; flex-wrap: wrap; align-items: baseline; gap: 0.4rem 1.25rem }
 header p { color: var(--faint); font-size: 1rem }
 header > :global(.modes) { margin-left: auto }
 h1 { font-size: 2.2rem }

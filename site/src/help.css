@@ -1,4 +1,4 @@
-.help { width: 38rem; max-width: calc(100vw - 1.5rem); background: var(--case); font-size: 0.95rem }
+.help { width: 46rem; max-width: calc(100vw - 1.5rem); background: var(--case); font-size: 0.95rem }
 .help[open] { display: grid; gap: 1rem }
 h2 { outline: none; font-size: 1.6rem }
 p { color: var(--ink) }

@@ -28,7 +28,7 @@ pub view Help(mode: Mode, keys: [Command<Action>], on.close) {
       "Every row and column is a binary number, with a total at each end. The cell nearest a total " "is its highest place, so a carry runs toward the total that it adds to. Where a row ends in " "a colored pipe, its overflow enters another row."
     </p>
     <p>
-      "In Numbers, the picture is hidden until you draw it. Under each total is its goal, which gets " "a check mark when it's met. Meet every goal in one margin, and the picture is drawn. The " "ledger gives the least to add to each line, ignoring bends, pipes and glass. A sum such as " "108 + 48 = 128 + 28 means that the line must roll over. The pencil marks cells, just as " "notes for yourself."
+      "In Numbers, the picture is hidden until you draw it. Under each total is its goal, which gets " "a check mark when it's met. Meet every goal in one margin, and the picture is drawn. The " "ledger gives the least to add to each line, ignoring bends, pipes and glass. A sum such as " "6 + 3 = 8 + 1 means that the line must roll over. The pencil marks cells, just as " "notes for yourself."
     </p>
     <p>
       "Click a cell to drop, or drag from it to choose the direction too. On a keyboard, Tab to " "the board, move with the arrows and drop with Enter."
