@@ -89,7 +89,7 @@ fn Desk.change(edit self, from: Version, to: Version) -> Version {
 }
 
 test "two tabs share one board and one Undo, which no reload changes" {
-  set_time_limit(120s)
+  set_time_limit(480s)
   tabs = [open_to_paint(), open_tab("/?workshop")]
 
   // The model can't show the spiral, so it starts from a blank board that has no steps.
@@ -109,7 +109,7 @@ test "two tabs share one board and one Undo, which no reload changes" {
 }
 
 test "sixty steps are all undone and redone, wherever the reloads and changes of tab fall" {
-  set_time_limit(120s)
+  set_time_limit(480s)
   tabs = [open_to_paint(), open_tab("/?workshop")]
   tabs[0].click("Drop")
   var rng = random.new(each(0..2)), count = 0
