@@ -17,6 +17,10 @@ pub fn Mode.link(self, to: Href) -> Href {
   if self == :numbers { "{to}&by=numbers" } else { to }
 }
 
+pub fn Mode.front_page(self) -> Href {
+  if self == :numbers { "?by=numbers" } else { "./" }
+}
+
 // `address` is this screen's own, in Picture.
 pub view ModeSwitch(mode: Mode, address: Href) {
   fn choose(choice: Mode) {
