@@ -75,3 +75,23 @@ test "at 1280 by 800 everything fits in either mode, before and after a win" {
     expect tab.bounding_box(css("html")).height == 800.0
   }
 }
+
+test "the workshop fits both windows with every tool, and its Slide buttons share a line" {
+  set_time_limit(120s)
+  tab = open_muted("/?gallery")
+
+  // A picture that's all under glass can't be scrambled, and saying so lengthens the left column.
+  tab.store(:local, "carry-the-one.workshop", "\"{List.filled(7, "3232323").join("-")}.\"")
+  for label in ["Workshop", "Scramble it"] { tab.click(label) }
+  expect tab.has_text(css(".maker"), "couldn't scramble")
+  (width, height) = each((1280, 800), (390, 844))
+  tab.resize(width, height)
+  for tool in tab.texts(css(".tools button")) {
+    tab.click(tool)
+    expect not tab.overflows_horizontally(css("html"))
+    expect is_in_view(tab, ".machine, .slide button, .controls button", F64(width), F64(height))
+    if width == 1280 { expect tab.bounding_box(css("html")).height == 800.0 }
+  }
+
+  expect tab.bounding_box("Slide left").y == tab.bounding_box("Slide right").y
+}

@@ -20,7 +20,9 @@ pub view Frame(
   <div class="page dark" ...>
     <title>"{title} · Carry the One"</title>
     <header>
-      <a class="name" href={mode.front_page()}><span class="logo" aria-hidden="true">"1"</span>"Carry the One"</a>
+      <a class="name" href={mode.front_page()}>
+        <span class="logo" aria-hidden="true">"1"</span>"Carry the One"
+      </a>
       <nav>
         <NavLink href={mode.link("?gallery")} label="Puzzles">
           <Icon name={icons.layout_grid}/>

@@ -5,10 +5,11 @@ import ../rules/board { Loop }
 import ../rules/carry { add_one }
 import ../rules/codes { design_code }
 import ../rules/design { Design, full_grid }
-import ../rules/grid { Cell, max_side }
+import ../rules/grid { Cell, Direction, max_side }
 import ../rules/history { History, Saved, read_saved, restored, saved_text }
 import ../rules/layout { RowEnd, Step, max_pipes }
 import ../rules/puzzle { can_drop_on }
+import ../rules/slide { slid }
 import ../rules/sums { Sum, sums_of }
 
 const motor_pause = 160ms
@@ -78,6 +79,12 @@ pub helper workbench() {
     @last_drop = corner_drop
   }
 
+  pub fn slide(direction: Direction) {
+    settle()
+    moved = slid(@design, direction) catch Loop(found) { return refuse(found) }
+    if moved != @design { @history.record(replace(edit @design, moved)) }
+  }
+
   pub fn step_back() {
     settle()
     @history.undo(edit @design)
@@ -119,12 +126,13 @@ pub helper workbench() {
     first_end = @loose_end
     settle()
     before = @design
-    use_tool(step, first_end) catch Loop(found) {
-      @refused = found
-      @notice = "That would let a carry circle forever, so the board stays as it was."
-    }
-
+    use_tool(step, first_end) catch Loop(found) { refuse(found) }
     if @design != before { @history.record(before) }
+  }
+
+  fn refuse(found: Loop) {
+    @refused = found
+    @notice = "That would let a carry circle forever, so the board stays as it was."
   }
 
   fn use_tool(step: Step, first_end: RowEnd?) {

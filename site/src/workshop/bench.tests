@@ -129,10 +129,11 @@ test "a tab that slept through another's work keeps it, whatever is pressed and 
   for column in 0..2 { tab.click(cell(0, column)) }
   tab.press("z")
   tab.store(:local, saved_key, top_row_lit, is_heard: false)
-  match each("z", "y", "paint", "motor", "blank") {
+  match each("z", "y", "paint", "motor", "blank", "slide") {
     "paint" => tab.click(cell(3, 3))
     "motor" => tab.click("Run motor")
     "blank" => tab.click("Blank")
+    "slide" => tab.click("Slide down")
     letter => tab.press(letter)
   }
 
@@ -299,4 +300,14 @@ test "Undo in another tab stops a motor, and takes back its whole run" {
   other.click("Undo")
   wait(2s)
   expect counting.is_visible("Run motor") and margin(counting, "left") == my_picture
+}
+
+test "a slide in another tab stops a motor, and one Undo takes back just the slide" {
+  (counting, other) = (open_to_paint(), open_tab("/?workshop"))
+  counting.click("Run motor")
+  wait(400ms)
+  other.click("Slide up")
+  wait(2s)
+  expect counting.is_visible("Run motor") and margin(counting, "left") == "0 0 0 0 0 3 0"
+  expect totals_after(counting, "Undo") == "0 0 0 0 0 0 3"
 }

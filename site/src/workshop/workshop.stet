@@ -111,12 +111,27 @@ view Toolbox(bench: workbench) {
       }
     </div>
     <p class="guide">{bench.tool.guide}</p>
-    <div class="row">
-      <span class="eyebrow">"Start from"</span>
-      <button class="small" on.click={bench.load(blank())}>"Blank"</button>
-      <button class="small" on.click={bench.load(spiral())}>"Spiral"</button>
+    <div class="whole-board">
+      <div class="row">
+        <span class="eyebrow">"Start from"</span>
+        <button class="small" on.click={bench.load(blank())}>"Blank"</button>
+        <button class="small" on.click={bench.load(spiral())}>"Spiral"</button>
+      </div>
+      <SlideRow on.slide={bench.slide(value)}/>
     </div>
   </section>
+}
+
+// These buttons have words, so that nobody takes them for the carry's arrows.
+view SlideRow(on.slide: Direction) {
+  <div class="slide row" role="group" aria-label="Slide">
+    <span class="eyebrow" aria-hidden="true">"Slide"</span>
+    for direction in Direction.all {
+      <button class="small" aria-label="Slide {direction.name}" on.click={on.slide(direction)}>
+        {direction.name}
+      </button>
+    }
+  </div>
 }
 
 view Buttons(bench: workbench) {

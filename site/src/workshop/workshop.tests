@@ -130,3 +130,138 @@ test "a saved board that has a loop, or is the wrong size, gives way to the spir
   tab.click("Workshop")
   expect margin(tab, "left") == "127 127 127 119 127 127 124"
 }
+
+// Rows and columns count from 1 here, as they do for a screen reader.
+fn lit_cells(tab: BrowserTab) -> Text {
+  var lit = List<Text>()
+  for i, digit in tab.texts(css(".digit")) {
+    if digit == "1" { lit.push("({i / 7 + 1},{i % 7 + 1})") }
+  }
+
+  lit.join(" ")
+}
+
+fn is_chosen(tab: BrowserTab, label: Str) -> Bool { tab.attribute(label, "aria-pressed") == "true" }
+
+test "lights slide round the edges and back, and the tool and the carry's direction stay" {
+  tab = open_blank()
+  tab.click("Carry down")
+  use(tab, "Paint", [(0, 0), (0, 1), (1, 6)])
+  tab.click("Slide right")
+  expect lit_cells(tab) == "(1,2) (1,3) (2,1)" and margin(tab, "left") == "48 64 0 0 0 0 0"
+  tab.click("Slide up")
+  expect lit_cells(tab) == "(1,1) (7,2) (7,3)" and margin(tab, "up") == "64 1 1 0 0 0 0"
+  expect is_chosen(tab, "Paint") and is_chosen(tab, "Carry down")
+  for label in ["Slide down", "Slide left"] { tab.click(label) }
+  expect lit_cells(tab) == "(1,1) (1,2) (2,7)"
+}
+
+test "bends and glass slide with their cells" {
+  tab = open_blank()
+  use(tab, "Paint", [(3, 0), (3, 1)])
+  use(tab, "Bend /", [(3, 0)])
+  use(tab, "Glass", [(3, 1)])
+  tab.click("Slide left")
+  expect tab.attribute(cell(3, 6), "aria-label") == "row 4, column 7: lit, rising bend"
+  expect tab.attribute(cell(3, 0), "aria-label") == "row 4, column 1: lit, under glass"
+  expect tab.attribute(cell(3, 1), "aria-label") == "row 4, column 2: dark"
+  use(tab, "Drop", [(3, 0)])
+  expect text_of(tab, ".notice") == "That cell is under glass. Send a carry to it."
+  expect margin(tab, "left") == "0 0 0 65 0 0 0"
+}
+
+test "a pipe slides down with its rows, and stays put when the board slides sideways" {
+  tab = open_blank()
+  tab.click("Sound")
+  use(tab, "Paint", [(6, 0)])
+  use(tab, "Pipe", [(6, 0), (0, 6)])
+  tab.click("Slide down")
+  route = "M50 50L-26 50L-26 100L726 100L726 150L650 150"
+  expect lit_cells(tab) == "(1,1)" and tab.attribute(css(".pipe"), "d") == route
+  for (at, drains) in [("-6 650", 1), ("706 50", 1), ("-6 50", 0), ("706 150", 0)] {
+    expect tab.count(css(".drain[transform='translate({at})']")) == drains
+  }
+
+  use(tab, "Drop", [(0, 0)])
+  wait(2s)
+  expect lit_cells(tab) == "(2,7)"
+  tab.click("Slide right")
+  expect lit_cells(tab) == "(2,1)" and tab.attribute(css(".pipe"), "d") == route
+}
+
+test "each slide is one step, which is saved and shared by tabs" {
+  first = open_blank()
+  use(first, "Paint", [(2, 2)])
+  for _ in 0..2 { first.click("Slide down") }
+  first.reload()
+  second = open_tab("/?workshop")
+  expect lit_cells(first) == "(5,3)" and lit_cells(second) == "(5,3)"
+  second.click("Undo")
+  expect lit_cells(first) == "(4,3)" and lit_cells(second) == "(4,3)"
+  first.click("Undo")
+  expect lit_cells(first) == "(3,3)" and lit_cells(second) == "(3,3)"
+  first.click("Redo")
+  expect lit_cells(first) == "(4,3)" and lit_cells(second) == "(4,3)"
+}
+
+test "sliding a blank board is no step, but forgets a half-laid pipe" {
+  tab = open_blank()
+  use(tab, "Pipe", [(1, 0)])
+  tab.click("Slide down")
+  tab.click(cell(4, 6))
+  expect tab.count(css(".pipe")) == 0
+  expect text_of(tab, ".notice") == "Now press the end of another row."
+  tab.click("Undo")
+  expect margin(tab, "left") == "127 127 127 119 127 127 124" and tab.is_disabled("Undo")
+}
+
+test "sliding a full row along itself is no step, and keeps what can be redone" {
+  tab = open_blank()
+  use(tab, "Paint", List.filled_by(7, column => (2, column)))
+  for label in ["Slide up", "Undo", "Slide left", "Redo"] { tab.click(label) }
+  expect margin(tab, "left") == "0 127 0 0 0 0 0"
+  for _ in 0..2 { tab.click("Undo") }
+  expect margin(tab, "left") == "0 0 126 0 0 0 0"
+}
+
+test "a slide stops the motor, and is a step apart from its run" {
+  tab = open_blank()
+  for label in ["Sound", "Run motor"] { tab.click(label) }
+  expect becomes_true(5s, () => margin(tab, "left") == "0 0 0 0 0 0 5")
+  tab.click("Slide down")
+  wait(2s)
+  expect tab.is_visible("Run motor") and margin(tab, "left") == "5 0 0 0 0 0 0"
+  tab.click("Undo")
+  expect margin(tab, "left") == "0 0 0 0 0 0 5"
+  tab.click("Redo")
+  expect margin(tab, "left") == "5 0 0 0 0 0 0"
+  tab.click("Run motor")
+  expect margin(tab, "left") == "5 0 0 0 0 0 1"
+}
+
+test "a slide in the middle of a ripple moves the whole sum, and the motor keeps its own cell" {
+  tab = open_blank()
+  tab.click("Sound")
+  use(tab, "Paint", [(2, 4), (2, 3), (2, 2)])
+  use(tab, "Drop", [(2, 4)])
+  expect margin(tab, "left") == "0 0 24 0 0 0 0"
+  tab.click("Slide up")
+  expect lit_cells(tab) == "(2,2)" and tab.count(css(".spark")) == 0
+  tab.click("Run motor")
+  expect lit_cells(tab) == "(2,2) (3,5)"
+}
+
+test "a slide that would close a loop is refused, and is no step" {
+  tab = open_blank()
+  use(tab, "Bend /", [(0, 6), (1, 0)])
+  use(tab, "Bend \\", [(0, 0), (1, 6)])
+  use(tab, "Paint", [(3, 3)])
+  tab.click("Slide right")
+  expect tab.has_text(css(".notice"), "circle forever") and tab.count(css(".loop path")) == 4
+  expect tab.attribute(cell(0, 6), "aria-label") == "row 1, column 7: dark, rising bend"
+  expect lit_cells(tab) == "(4,4)"
+  tab.click("Slide down")
+  expect lit_cells(tab) == "(5,4)" and tab.count(css(".loop path")) == 0
+  for _ in 0..2 { tab.click("Undo") }
+  expect lit_cells(tab) == "" and tab.count(css(".bend")) == 4
+}
