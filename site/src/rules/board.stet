@@ -15,6 +15,31 @@ pub spec fn drains_within(layout: Layout, step: Step, hops: Int) -> Bool {
   drains_within(layout, next, hops - 1)
 }
 
+pub spec fn has_no_loop(layout: Layout) -> Bool {
+  every step: Step {
+    if layout.grid.has(step.cell) { drains_within(layout, step, longest_track) }
+  }
+}
+
+// Equal layouts may hold their bends in different orders, which makes no difference to a carry.
+pub proof fn equal_has_no_loop(layout: Layout, other: Layout) {
+  require other == layout and has_no_loop(layout)
+  claim has_no_loop(other)
+
+  prove every step: Step {
+    drains_within(other, step, longest_track) == drains_within(layout, step, longest_track)
+  } by {
+    drain_alike(layout, other, step, longest_track)
+  }
+}
+
+proof fn drain_alike(layout: Layout, other: Layout, step: Step, hops: Size) {
+  require other == layout
+  claim drains_within(other, step, hops) == drains_within(layout, step, hops)
+
+  if hops > 0 and layout.next(step) is some(next) { drain_alike(layout, other, next, hops - 1) }
+}
+
 pub type Board { pub readonly layout: Layout }
   claim every step: Step {
     if @layout.grid.has(step.cell) { drains_within(@layout, step, longest_track) }
