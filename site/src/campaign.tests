@@ -111,6 +111,8 @@ test "each mode resumes at its own level, but a switch there stays on the same o
   tab.visit("/?by=numbers")
   expect text_of(tab, "h1") == "Heart"
   tab.click(css("a.name"))
+  expect text_of(tab, "h1") == "Heart"
+  tab.visit("/")
   expect text_of(tab, "h1") == "Gem"
   tab.click("Numbers")
   expect text_of(tab, "h1") == "Gem" and tab.address() == "/?puzzle=gem&by=numbers"
