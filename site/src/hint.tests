@@ -1,5 +1,5 @@
-import test_tabs { open_tab }
-import ./helpers { make_drops, text_of }
+import test_tabs { BrowserTab, open_tab }
+import ./helpers { follow_hints, make_drops, open_muted, text_of }
 
 with test_tabs
 
@@ -23,4 +23,38 @@ test "a hint whose search gave up says so, and still offers a way back" {
     == "The machine can't tell if par is still in reach. Take back 1 drop"
   tab.click("Take back 1 drop")
   expect text_of(tab, "#drops") == "0" and not tab.is_visible("Take back 1 drop")
+}
+
+fn hint(tab: BrowserTab) -> Text {
+  tab.click("Hint")
+  text_of(tab, ".notice")
+}
+
+// This first drop is a good one, though the puzzle's own solution begins differently.
+fn open_with_accepted_drop() -> BrowserTab {
+  tab = open_muted("/?lucky=fiendish&number=1")
+  make_drops(tab, "40↓")
+  expect hint(tab) == "Drop on row 1, column 7, and carry up."
+  tab
+}
+
+test "after a slip, a hint keeps the drop that it had accepted, and leads on to par" {
+  set_time_limit(120s)
+  tab = open_with_accepted_drop()
+  make_drops(tab, "31↓")
+  expect hint(tab).ends_with(" Take back 1 drop")
+  tab.click("Take back 1 drop")
+  expect text_of(tab, "#drops") == "1"
+  follow_hints(tab, 6)
+  expect text_of(tab, "#verdict") == "Drawn in 7 drops, right on par!"
+}
+
+test "a hint takes back two slips, and after Restart it keeps no drop that wasn't accepted" {
+  set_time_limit(120s)
+  tab = open_with_accepted_drop()
+  make_drops(tab, "31↓ 31↓")
+  expect hint(tab).ends_with(" Take back 2 drops")
+  tab.click("Restart")
+  make_drops(tab, "31↓")
+  expect hint(tab).ends_with(" Take back 1 drop")
 }
