@@ -3,13 +3,13 @@ import ./layout { Step }
 import ./puzzle { replay }
 import ./solver { Outcome, Solver }
 
-const effort = 4000
+const usual_effort = 4000
 
 // The next thing to do, to finish within par. `take_back` is given only if par is out of reach.
 // If the search gave up, the advice is `unsure`, with the drops to take back to a way that's known.
 pub type Advice = drop(Step) | take_back(Size) | unsure(Size)
 
-pub fn advise(game: Game) -> Advice {
+pub fn advise(game: Game, effort: Int = usual_effort) -> Advice {
   require not game.is_solved()
 
   puzzle = game.puzzle

@@ -1,7 +1,9 @@
+import random { Rng }
 import ./board { all_steps }
-import ./helpers { step_at }
+import ./helpers { any_board, any_lights, step_at }
 import ./levels
 import ./lucky { lucky_puzzle }
+import ./puzzle { Puzzle }
 
 test "after a false start, following the advice makes par" {
   set_time_limit(120s)
@@ -75,4 +77,51 @@ test "once par's drops are all spent, it's out of reach" {
   var game = Game(levels.all[0].puzzle())
   for step in game.puzzle.solution[..2] + [step_at(0, 0, :left)] { _ = game.drop(step) }
   expect advise(game) == :take_back(1)
+}
+
+fn any_puzzle(edit rng: Rng) -> Puzzle {
+  loop {
+    board = any_board(edit rng)
+    steps = all_steps(board.layout)
+    solution = List.filled_by(rng.between(2, 6), _ => steps[rng.below(steps.size)])
+    return Puzzle.drawn_by("Any", board, any_lights(board, 0.5, edit rng), solution) else continue
+  }
+}
+
+// Makes a drop or takes some back. Out of their order, the solution's drops are often still good.
+fn wander(edit game: Game, edit rng: Rng) {
+  if rng.chance(0.2) { return game.go_back_to(rng.between(0, game.drops.size)) }
+  steps = if rng.chance(0.6) { game.puzzle.solution } else { all_steps(game.puzzle.board.layout) }
+  _ = game.drop(steps[rng.below(steps.size)])
+}
+
+// With so little effort, searches give up as often on these small puzzles as on the hardest.
+test "hints spare every drop that they've accepted, and lead to par, however soon they give up" {
+  set_time_limit(120s)
+  var rng = random.new(each(0..200))
+  var game = Game(any_puzzle(edit rng)), accepted = List<List<Step>>()
+  effort = rng.below(40)
+  for _ in 0..30 {
+    wander(edit game, edit rng)
+    if game.is_solved() { continue }
+    match advise(game, effort: effort) {
+      :drop(step) => accepted.extend([game.drops, game.drops + [step]])
+      :take_back(count) | :unsure(count) => {
+        taken_back = List.filled_by(count, i => game.drops[..game.drops.size - i])
+        expect count > 0 and not taken_back.any(drops => accepted.has(drops))
+        accepted.push(game.drops[..game.drops.size - count])
+      }
+    }
+
+    if rng.chance(0.7) { continue }
+    var obedient = copy game
+    if advise(obedient, effort: effort) is :take_back(count) | :unsure(count) {
+      obedient.go_back_to(obedient.drops.size - count)
+    }
+
+    while not obedient.is_solved() {
+      :drop(step) = advise(obedient, effort: effort) else panic("the advice changed its mind")
+      expect obedient.drop(step) is not none and obedient.drops.size <= game.puzzle.par()
+    }
+  }
 }
