@@ -58,3 +58,11 @@ test "a hint takes back two slips, and after Restart it keeps no drop that wasn'
   make_drops(tab, "31↓")
   expect hint(tab).ends_with(" Take back 1 drop")
 }
+
+test "an accepted drop is still kept after it has been undone and brought back" {
+  set_time_limit(120s)
+  tab = open_with_accepted_drop()
+  for button in each(["Undo", "Redo"], ["Restart", "Undo"]) { tab.click(button) }
+  make_drops(tab, "31↓")
+  expect hint(tab).ends_with(" Take back 1 drop")
+}

@@ -1,7 +1,7 @@
 // A game in progress, with its history, its ripple and its hint.
 import extra/undo
 import ./ripple { ripple }
-import ./rules/advice { Advice, advise }
+import ./rules/advice { Advice, Adviser }
 import ./rules/game { Game }
 import ./rules/layout { Step }
 import ./rules/puzzle { Puzzle }
@@ -11,6 +11,9 @@ pub helper session(puzzle: Puzzle, on.solve: Size) {
   pub var history = undo.History<Game>.new()
   pub var hint: Advice? = none
   pub var has_hit_glass = false
+
+  // This is outside the history, so that neither Undo nor Restart makes it forget.
+  var adviser = Adviser(puzzle)
 
   live rolling = ripple(puzzle.grid())
   pub live carry = @rolling.shown
@@ -44,7 +47,7 @@ pub helper session(puzzle: Puzzle, on.solve: Size) {
   pub fn ask_for_hint() {
     if @game.is_solved() { return }
     @has_hit_glass = false
-    @hint = advise(@game)
+    @hint = @adviser.advise(@game)
   }
 
   // Clears away everything that was about the position before a jump.

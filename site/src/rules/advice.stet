@@ -1,7 +1,10 @@
+import ./carry { add_one }
 import ./game { Game }
+import ./grid { Lights }
 import ./layout { Step }
-import ./puzzle { replay }
-import ./solver { Outcome, Solver }
+import ./puzzle { Puzzle }
+import ./solver { Solver }
+import ./wiring { Mask, mask_of }
 
 const usual_effort = 4000
 
@@ -9,32 +12,50 @@ const usual_effort = 4000
 // If the search gave up, the advice is `unsure`, with the drops to take back to a way that's known.
 pub type Advice = drop(Step) | take_back(Size) | unsure(Size)
 
-pub fn advise(game: Game, effort: Int = usual_effort) -> Advice {
+// The lights after this many drops, whichever drops they were.
+data Position { drops: Int, lit: Mask }
+
+// Gives one puzzle's hints. It remembers every way to par that it finds, since a later search may
+// run out of effort before it finds that way again.
+pub type Adviser { next_drops: Map<Position, Step> = Map() }
+
+pub fn Adviser.new(puzzle: Puzzle) -> Adviser {
+  var adviser = Adviser {}
+  adviser.learn(puzzle, 0, puzzle.start, puzzle.solution)
+  adviser
+}
+
+pub fn Adviser.advise(edit self, game: Game, effort: Int = usual_effort) -> Advice {
   require not game.is_solved()
 
   puzzle = game.puzzle
   var solver = Solver(puzzle.board, puzzle.target, effort)
   var is_out_of_reach = game.drops.size >= puzzle.par()
   for kept in reverse 0..min(game.drops.size + 1, puzzle.par()) {
-    since = game.drops.size - kept
-    match way_on(game, kept, edit solver) {
-      :found(way) if since == 0 => return :drop(way[0])
-      :found(_) => return if is_out_of_reach { :take_back(since) } else { :unsure(since) }
-      :impossible => is_out_of_reach = true
-      :gave_up => continue
+    lit = game.lit_after(kept)
+    position = Position { drops: kept, lit: mask_of(lit) }
+    if not @next_drops.has(position) {
+      match solver.shortest(lit, puzzle.par() - kept) {
+        :found(way) => @learn(puzzle, kept, lit, way)
+        :impossible => is_out_of_reach = true
+        :gave_up => continue
+      }
     }
+
+    step = @next_drops.get(position) else continue
+    since = game.drops.size - kept
+    if since == 0 { return :drop(step) }
+    return if is_out_of_reach { :take_back(since) } else { :unsure(since) }
   }
 
   panic("a puzzle's start is always on its solution")
 }
 
-// Looks for a way to finish within par after the game's first few drops.
-fn way_on(game: Game, kept: Size, edit solver: Solver) -> Outcome {
-  puzzle = game.puzzle
-  lit = game.lit_after(kept)
-  if replay(puzzle.board, puzzle.start, puzzle.solution[..kept]) == lit {
-    return :found(puzzle.solution[kept..])
+// `way` wins from the lights `start`, which took this many drops.
+fn Adviser.learn(edit self, puzzle: Puzzle, drops: Size, start: Lights, way: [Step]) {
+  var lit = copy start
+  for at, step in way {
+    _ = @next_drops.get_or_insert(Position { drops: drops + at, lit: mask_of(lit) }, step)
+    lit = add_one(puzzle.board, lit, step).after
   }
-
-  solver.shortest(lit, puzzle.par() - kept)
 }

@@ -5,14 +5,19 @@ import ./levels
 import ./lucky { lucky_puzzle }
 import ./puzzle { Puzzle }
 
+fn first_advice(game: Game) -> Advice {
+  var adviser = Adviser(game.puzzle)
+  adviser.advise(game)
+}
+
 test "after a false start, following the advice makes par" {
   set_time_limit(120s)
   var game = Game(levels.all[each(0..levels.all.size)].puzzle())
   steps = all_steps(game.puzzle.board.layout)
   for i in 0..each(0, 1, 9) { _ = game.drop(steps[(37 * i + 35) % steps.size]) }
-  if advise(game) is :take_back(count) { game.go_back_to(game.drops.size - count) }
+  if first_advice(game) is :take_back(count) { game.go_back_to(game.drops.size - count) }
   while not game.is_solved() {
-    :drop(step) = advise(game) else panic("the advice changed its mind")
+    :drop(step) = first_advice(game) else panic("the advice changed its mind")
     expect game.drop(step) is not none
   }
 
@@ -22,9 +27,9 @@ test "after a false start, following the advice makes par" {
 test "a good drop is kept, even if the stored solution begins differently" {
   var game = Game(levels.all[0].puzzle())
   _ = game.drop(step_at(5, 6, :left))
-  expect advise(game) is :drop(_)
+  expect first_advice(game) is :drop(_)
   _ = game.drop(step_at(0, 0, :left))
-  expect advise(game) == :take_back(1)
+  expect first_advice(game) == :take_back(1)
 }
 
 // Asks a solver that has far more effort to spend than a hint does.
@@ -46,10 +51,10 @@ test "on every level, each first drop is kept if par is still in reach, and else
     if game.drop(step) is none { continue }
     if is_par_in_reach(game) {
       good_drops += 1
-      :drop(next) = advise(game) else panic("a good drop wasn't kept")
+      :drop(next) = first_advice(game) else panic("a good drop wasn't kept")
       expect game.drop(next) is not none and is_par_in_reach(game)
     } else {
-      expect advise(game) == :take_back(1)
+      expect first_advice(game) == :take_back(1)
     }
   }
 
@@ -62,7 +67,7 @@ test "a good drop is kept even if it takes over 3,000 positions to see that" {
   _ = game.drop(step_at(0, 4, :right))
   var hasty = Solver(game.puzzle.board, game.puzzle.target, 3000)
   expect hasty.shortest(game.lit, 6) is :gave_up
-  expect advise(game) is :drop(_)
+  expect first_advice(game) is :drop(_)
 }
 
 test "a search that gives up doesn't say that par is out of reach" {
@@ -70,13 +75,13 @@ test "a search that gives up doesn't say that par is out of reach" {
   var game = Game(lucky_puzzle(:fiendish, 9) else panic("no puzzle was made"))
   _ = game.drop(step_at(0, 3, :left))
   expect is_par_in_reach(game)
-  expect advise(game) == :unsure(1)
+  expect first_advice(game) == :unsure(1)
 }
 
 test "once par's drops are all spent, it's out of reach" {
   var game = Game(levels.all[0].puzzle())
   for step in game.puzzle.solution[..2] + [step_at(0, 0, :left)] { _ = game.drop(step) }
-  expect advise(game) == :take_back(1)
+  expect first_advice(game) == :take_back(1)
 }
 
 fn any_puzzle(edit rng: Rng) -> Puzzle {
@@ -100,11 +105,12 @@ test "hints spare every drop that they've accepted, and lead to par, however soo
   set_time_limit(120s)
   var rng = random.new(each(0..200))
   var game = Game(any_puzzle(edit rng)), accepted = List<List<Step>>()
+  var adviser = Adviser(game.puzzle)
   effort = rng.below(40)
   for _ in 0..30 {
     wander(edit game, edit rng)
     if game.is_solved() { continue }
-    match advise(game, effort: effort) {
+    match adviser.advise(game, effort: effort) {
       :drop(step) => accepted.extend([game.drops, game.drops + [step]])
       :take_back(count) | :unsure(count) => {
         taken_back = List.filled_by(count, i => game.drops[..game.drops.size - i])
@@ -115,12 +121,13 @@ test "hints spare every drop that they've accepted, and lead to par, however soo
 
     if rng.chance(0.7) { continue }
     var obedient = copy game
-    if advise(obedient, effort: effort) is :take_back(count) | :unsure(count) {
+    if adviser.advise(obedient, effort: effort) is :take_back(count) | :unsure(count) {
       obedient.go_back_to(obedient.drops.size - count)
     }
 
     while not obedient.is_solved() {
-      :drop(step) = advise(obedient, effort: effort) else panic("the advice changed its mind")
+      :drop(step) =
+        adviser.advise(obedient, effort: effort) else panic("the advice changed its mind")
       expect obedient.drop(step) is not none and obedient.drops.size <= game.puzzle.par()
     }
   }
