@@ -5,11 +5,11 @@ with test_tabs
 
 const machine = css(".machine")
 
-fn open_on_phone() -> BrowserTab {
+fn open_on_phone(address: Str) -> BrowserTab {
   tab = open_blank_tab()
   tab.add_touch_screen()
-  tab.resize(390, 800)
-  tab.visit("/")
+  tab.resize(390, 844)
+  tab.visit(address)
   tab
 }
 
@@ -42,7 +42,7 @@ test "a right click drops nothing" {
 }
 
 test "a finger can tap or flick, and an interrupted touch drops nothing" {
-  tab = open_on_phone()
+  tab = open_on_phone("/")
   tab.tap(cell(2, 3))
   tab.finger_down(machine, 650.0, 450.0)
   tab.finger_move(machine, 650.0, 580.0)
@@ -123,4 +123,75 @@ test "a click on one cell isn't taken for the end of a press on another" {
   for event in ["pointerdown", "pointerup"] { tab.fire_event(cell(0, 6), event) }
   click_with_no_count(tab, cell(0, 0))
   expect drops_and_top_total(tab) == "2: 119"
+}
+
+// Rows and columns count from 0, as they do for `cell`.
+fn put_finger_on(tab: BrowserTab, row: Int, column: Int) {
+  tab.finger_down(machine, F64(100 * column + 50), F64(100 * row + 50))
+}
+
+fn hold(tab: BrowserTab, row: Int, column: Int, time: Duration = 1s) {
+  put_finger_on(tab, row, column)
+  wait(time)
+  tab.finger_up()
+}
+
+fn tape(tab: BrowserTab) -> Text { text_of(tab, ".tape h2, .figure") }
+
+const heart_corner_sum = "If you drop here | 0000111 7 | + 0000001 1 | = 0001000 8"
+
+test "a held finger only reads, and its sum stays while the page is scrolled" {
+  set_time_limit(120s)
+  tab = open_on_phone("/?puzzle=heart")
+  hold(tab, 5, 6)
+  wait(2s)
+  expect text_of(tab, "#drops") == "0" and tab.is_disabled("Undo")
+  expect margin(tab, "left") == "54 127 119 62 27 7"
+
+  top = tab.bounding_box(css(".tape")).y
+  tab.finger_down(css(".notice"), 20.0, 10.0)
+  tab.finger_move(css(".notice"), 20.0, -200.0)
+  tab.finger_up()
+  expect tab.bounding_box(css(".tape")).y < top and tape(tab) == heart_corner_sum
+
+  tab.tap(cell(5, 6))
+  wait(2s)
+  expect text_of(tab, "#drops") == "1" and margin(tab, "left") == "54 127 119 62 27 8"
+  expect text_of(tab, ".tape h2") == "Your last drop"
+}
+
+test "a finger that's held and then dragged drops, and so does a mouse that's held" {
+  set_time_limit(120s)
+  tab = open_on_phone("/?puzzle=heart")
+  put_finger_on(tab, 5, 6)
+  wait(1s)
+  tab.finger_move(machine, 650.0, 420.0)
+  tab.finger_up()
+  wait(2s)
+  expect text_of(tab, "#drops") == "1" and margin(tab, "left") == "54 127 119 63 26 6"
+
+  for button in ["Restart", "Carry left"] { tab.tap(button) }
+  tab.point_at(machine, 350.0, 250.0)
+  tab.pointer_down()
+  wait(1s)
+  tab.pointer_up()
+  wait(2s)
+  expect text_of(tab, "#drops") == "1" and margin(tab, "left") == "54 127 127 62 27 7"
+}
+
+test "in the workshop a held finger only reads with Drop, but paints with Paint" {
+  set_time_limit(120s)
+  tab = open_on_phone("/?workshop")
+  tab.tap("Blank")
+  hold(tab, 6, 6)
+  wait(2s)
+  expect margin(tab, "left") == "0 0 0 0 0 0 0"
+  expect tape(tab) == "If you drop here | 0000000 0 | + 0000001 1 | = 0000001 1"
+  tab.tap("Paint")
+  hold(tab, 6, 6)
+  expect margin(tab, "left") == "0 0 0 0 0 0 1"
+  for totals in ["0 0 0 0 0 0 0", "127 127 127 119 127 127 124"] {
+    tab.tap("Undo")
+    expect margin(tab, "left") == totals
+  }
 }
