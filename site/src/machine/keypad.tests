@@ -1,3 +1,4 @@
+import random
 import test_tabs { css, open_blank_tab, open_tab, wait, BrowserTab }
 import ../helpers { cell, margin, text_of }
 
@@ -5,8 +6,8 @@ with test_tabs
 
 const machine = css(".machine")
 
-fn open_on_phone(address: Str) -> BrowserTab {
-  tab = open_blank_tab()
+fn open_on_phone(address: Str, browser: Str = "phone") -> BrowserTab {
+  tab = open_blank_tab(browser: browser)
   tab.add_touch_screen()
   tab.resize(390, 844)
   tab.visit(address)
@@ -193,5 +194,47 @@ test "in the workshop a held finger only reads with Drop, but paints with Paint"
   for totals in ["0 0 0 0 0 0 0", "127 127 127 119 127 127 124"] {
     tab.tap("Undo")
     expect margin(tab, "left") == totals
+  }
+}
+
+// Everything that a drop would change, and what the browser has saved.
+fn game_in(tab: BrowserTab) -> List<Text> {
+  saved = tab.stored_keys(:local).sorted().filter_map(key => tab.stored(:local, key))
+  [text_of(tab, ".digit, #drops, .notice, button:disabled")] + saved
+}
+
+test "a game goes just the same with any holds, even in mid-ripple, as with none" {
+  set_time_limit(240s)
+  address = each("/?puzzle=heart", "/?puzzle=dice&by=numbers", "/?workshop")
+  (tab, plain) = (open_on_phone(address), open_on_phone(address, browser: "another"))
+  for either in [tab, plain] { either.tap("Sound") }
+  var rng = random.new(address.size)
+  for _ in 0..16 {
+    (row, column) = (rng.below(3), rng.below(3))
+    if rng.chance(0.5) {
+      // No finger is quite still.
+      put_finger_on(tab, row, column)
+      tab.finger_move(machine, F64(100 * column + rng.between(20, 80)), F64(100 * row + 50))
+      wait(Duration.from_ms(rng.between(500, 1500)))
+      tab.finger_up()
+    } else {
+      key = ["w", "d", "z", "z", "y"][rng.below(5)]
+      for either in [tab, plain] {
+        hold(either, row, column, time: 0s)
+        either.press(key)
+      }
+    }
+
+    if rng.chance(0.5) { continue }
+    wait(8s)
+    expect game_in(tab) == game_in(plain)
+  }
+}
+
+test "half a second is what turns a tap into a hold" {
+  tab = open_on_phone("/?puzzle=heart")
+  for (time, drops) in [(499ms, "1"), (500ms, "1"), (0ms, "2"), (20s, "2")] {
+    hold(tab, 5, 6, time: time)
+    expect text_of(tab, "#drops") == drops
   }
 }
