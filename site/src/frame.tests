@@ -48,6 +48,15 @@ test "the help explains Numbers, and has samples of outlines and blue only in Pi
   expect tab.count(css("dialog .wanted, dialog .stray")) == samples
 }
 
+test "the help says that a held finger reads" {
+  tab = open_tab(each("/", "/?workshop"))
+  tab.click("How to play")
+  expect tab.has_text(
+    css("dialog"),
+    "for half a second to read its sum on the tape, without dropping",
+  )
+}
+
 test "on each screen that has a board, every key in the help does something" {
   tab = open_tab(each("/?puzzle=heart", "/?puzzle=heart&by=numbers", "/?workshop"))
   tab.click("Sound")

@@ -31,7 +31,7 @@ pub view Help(mode: Mode, keys: [Command<Action>], on.close) {
       "In Numbers, the picture is hidden until you draw it. Under each total is its goal, which gets " "a check mark when it's met. Meet every goal in one margin, and the picture is drawn. The " "ledger gives the least to add to each line, ignoring bends, pipes and glass. A sum such as " "6 + 3 = 8 + 1 means that the line must roll over. The pencil marks cells, just as " "notes for yourself."
     </p>
     <p>
-      "Click a cell to drop, or drag from it to choose the direction too. On a keyboard, Tab to " "the board, move with the arrows and drop with Enter."
+      "Click a cell to drop, or drag from it to choose the direction too. Hold a finger on it " "for half a second to read its sum on the tape, without dropping. On a keyboard, Tab to " "the board, move with the arrows and drop with Enter."
     </p>
     <shortcuts.Sheet commands={keys}/>
     <button class="primary" on.click={on.close()}>"Got it"</button>

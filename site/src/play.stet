@@ -40,6 +40,7 @@ pub view Play(
   var listener = shortcuts.Listener()
   var heading = Direction.left
   var aim: Cell? = none
+  var reading: Cell? = none
 
   // Numbers keeps the picture back until it's drawn.
   live shown_picture: Lights? = if mode == :picture or @play.is_finished {
@@ -52,7 +53,7 @@ pub view Play(
   live is_idle = @play.carry is none and not @notes.is_on
 
   // The drop that a press would make now.
-  live aimed: Step? = if @aim is some(cell) and @is_idle and @play.game.allows(cell) {
+  live aimed: Step? = if (@aim else @reading) is some(cell) and @is_idle and @play.game.allows(cell) {
     Step { cell, heading: @heading }
   } else {
     none
@@ -127,7 +128,9 @@ pub view Play(
             lit={game.lit}
             target={@shown_picture}
             marks={@shown_marks}
+            can_read={not @notes.is_on}
             aim={edit @aim}
+            reading={edit @reading}
             heading={edit @heading}
             on.press={press(value)}
           />

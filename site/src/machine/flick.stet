@@ -4,7 +4,10 @@ import ../rules/grid { Cell, Direction }
 // How far a press has to move to be a flick, as a share of a cell's width.
 const flick_distance = 0.4
 
-pub data Flick { pointer: Int, cell: Cell, x: F64, y: F64, stage: Stage = :pressed }
+// A finger that rests for this many milliseconds is holding the cell, and not tapping it.
+const shortest_hold = 500.0
+
+pub data Flick { pointer: Int, cell: Cell, x: F64, y: F64, began: F64, stage: Stage = :pressed }
 
 // Pulling away and then back to the start calls the drop off.
 pub type Stage = pressed | pulled(Direction) | called_off
@@ -16,6 +19,10 @@ pub fn Flick.move_to(edit self, x: F64, y: F64, cell_width: F64) {
   } else if @stage != :pressed {
     @stage = :called_off
   }
+}
+
+pub fn Flick.is_hold(self, now: F64) -> Bool {
+  @stage == :pressed and now - @began >= shortest_hold
 }
 
 fn nearest_direction(dx: F64, dy: F64) -> Direction {

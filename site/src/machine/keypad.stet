@@ -1,4 +1,5 @@
 // An invisible button over each cell. `aim` is the cell that the pointer or the keyboard is on.
+// If `can_read`, a finger that's held on a cell presses nothing, and leaves that cell in `reading`.
 import ../rules/grid { Cell, Direction, Lights }
 import ../rules/layout { Layout }
 import ./flick { Flick }
@@ -14,7 +15,9 @@ pub view Keypad(
   lit: Lights,
   target: read Lights?,
   marks: Set<Cell> = Set(),
+  can_read: Bool,
   edit aim: Cell?,
+  edit reading: Cell?,
   edit heading: Direction,
   on.press: Cell,
 ) {
@@ -25,11 +28,35 @@ pub view Keypad(
   // The pointer's latest release, until its click has come.
   var released: Release? = none
 
+  task end_reading_at_next_press {
+    run while @reading is not none
+
+    // The hold may end with a click of its own, so this waits for a new press to begin. Scrolling
+    // begins as a press does, but makes no click.
+    await Window.wait_for(["pointerdown", "keydown"])
+    await Window.wait_for(["click", "keyup"])
+    @reading = none
+  }
+
+  task end_reading_when_board_changes {
+    restart on layout, lit
+
+    @reading = none
+  }
+
   fn hold(cell: Cell, event: PointerEvent) {
     // On a Mac, a click with Ctrl opens a menu.
     if event.button != 0 or event.ctrl { return }
-    @held = Flick { pointer: event.id, cell, x: event.client_x, y: event.client_y }
+    @held = Flick {
+      pointer: event.id,
+      cell,
+      x: event.client_x,
+      y: event.client_y,
+      began: event.time_stamp,
+    }
+
     @aim = cell
+    @reading = none
   }
 
   fn pull(event: PointerEvent) {
@@ -46,7 +73,11 @@ pub view Keypad(
     flick = @held else return
     if flick.pointer != event.id { return }
     @held = none
-    if flick.stage != :called_off { on.press(flick.cell) }
+    if can_read and event.touch and flick.is_hold(event.time_stamp) {
+      @reading = flick.cell
+    } else if flick.stage != :called_off {
+      on.press(flick.cell)
+    }
   }
 
   // A screen reader's click has a count of 0, and may come with a pointer or without one.
@@ -55,6 +86,11 @@ pub view Keypad(
       and release.cell == cell
       and event.time_stamp - release.time_stamp <= longest_click_delay
     if event.click_count == 0 and not had_pointer { on.press(cell) }
+  }
+
+  // Some browsers open a menu for a long touch, which would cancel it or cover the board.
+  fn hear_menu(event: PointerEvent) {
+    if can_read and event.touch { event.prevent_default() }
   }
 
   fn call_off() {
@@ -104,6 +140,7 @@ pub view Keypad(
       on.pointerup={let_go(cell, event)}
       on.pointercancel={call_off()}
       on.click={hear_click(cell, event)}
+      on.contextmenu={hear_menu(event)}
     />
   }
 }

@@ -238,3 +238,57 @@ test "half a second is what turns a tap into a hold" {
     expect text_of(tab, "#drops") == drops
   }
 }
+
+test "a held sum goes when anything else is pressed" {
+  set_time_limit(120s)
+  tab = open_on_phone(each("/?puzzle=heart", "/?workshop"))
+  for target in ["Sound", "Carry up", css("h1"), "a", "escape"] {
+    hold(tab, 5, 6)
+    wait(2s)
+    expect text_of(tab, ".tape h2") == "If you drop here"
+    if target is "a" | "escape" { tab.press(target) } else { tab.tap(target) }
+    expect (target, text_of(tab, ".tape h2")) == (target, "The tape")
+  }
+}
+
+test "a held sum outlasts a passing mouse, and gives way to the next hold, even on glass" {
+  set_time_limit(120s)
+  tab = open_on_phone("/?puzzle=dice")
+  hold(tab, 2, 1)
+  tab.hover(cell(2, 2))
+  expect tape(tab) == "If you drop here | 111 7 | + 001 1 | = 1000 8"
+  tab.hover("Sound")
+  expect tape(tab) == "If you drop here | 111 7 | + 010 2 | = 1001 9"
+  hold(tab, 2, 0)
+  expect tape(tab) == "If you drop here | 111 7 | + 100 4 | = 1011 11"
+  hold(tab, 1, 1)
+  expect tape(tab) == "The tape"
+}
+
+test "a held sum goes for good when another window changes the board" {
+  set_time_limit(120s)
+  (tab, other) = (open_on_phone("/?workshop"), open_tab("/?workshop", browser: "phone"))
+  other.click(each("Paint", "Glass"))
+  hold(tab, 6, 6)
+  expect text_of(tab, ".tape h2") == "If you drop here"
+  for target in [cell(0, 0), "Undo"] {
+    other.click(target)
+    wait(1s)
+    expect text_of(tab, ".tape h2") == "The tape"
+  }
+}
+
+test "a held finger still marks with the pencil, and still builds with the other tools" {
+  set_time_limit(120s)
+  (address, tool, part) = each(
+    ("/?by=numbers", "Pencil", ".mark"),
+    ("/?workshop", "Bend /", ".bend"),
+    ("/?workshop", "Glass", ".glass"),
+    ("/?workshop", "Pipe", ".beacon"),
+  )
+  tab = open_on_phone(address)
+  tab.tap(tool)
+  before = tab.count(css(part))
+  hold(tab, 2, 0)
+  expect tab.count(css(part)) == before + 1
+}

@@ -26,9 +26,10 @@ pub view Workshop() {
   var listener = shortcuts.Listener()
   var heading = Direction.left
   var aim: Cell? = none
+  var reading: Cell? = none
 
   live is_idle = @bench.tool == :drop and @bench.shown is none
-  live aimed: Step? = if @aim is some(cell)
+  live aimed: Step? = if (@aim else @reading) is some(cell)
       and @is_idle
       and can_drop_on(@bench.design.board, cell) {
     Step { cell, heading: @heading }
@@ -74,7 +75,9 @@ pub view Workshop() {
             layout={layout}
             lit={@bench.design.lit}
             target={none}
+            can_read={@bench.tool == :drop}
             aim={edit @aim}
+            reading={edit @reading}
             heading={edit @heading}
             on.press={@bench.press(Step { cell: value, heading: @heading })}
           />
