@@ -13,8 +13,10 @@ import time
 
 LEAST_CONTRAST = 3
 
-# Gives the contrast of each icon with what's behind it, from a screenshot. What's behind is the
-# commonest color in the icon's box, and the icon is the color there that stands out most.
+SCREENS = ["puzzle=heart", "puzzle=heart&by=numbers", "lucky=gentle&number=7", "gallery", "workshop"]
+
+# Gives each enabled control's least contrast, among its icons and words, from a screenshot. What's
+# behind one is the commonest color in its box, and its own is the color there that stands out most.
 MEASURE = """async png => {
   const bytes = Uint8Array.from(atob(png), letter => letter.charCodeAt(0))
   const picture = await createImageBitmap(new Blob([bytes]))
@@ -35,9 +37,21 @@ MEASURE = """async png => {
     return Math.max(...[...counts.keys()].map(it => Math.max(it / behind, behind / it)))
   }
 
-  return [...document.querySelectorAll("nav button")].map(button =>
-    [button.ariaLabel, contrast(button.querySelector("svg").getBoundingClientRect())])
+  function boxes(node) {
+    if (node.nodeName == "svg") return [node.getBoundingClientRect()]
+    if (node.nodeName != "#text") return [...node.childNodes].flatMap(boxes)
+    const words = new Range()
+    words.selectNode(node)
+    return [...words.getClientRects()].filter(box => box.width > 1)
+  }
+
+  return [...document.querySelectorAll("button:enabled, a.button, a.name")].map(control =>
+    [control.ariaLabel ?? control.innerText, Math.min(...boxes(control).map(contrast))])
 }"""
+
+
+def labeled(label):
+    return f"document.querySelector('[aria-label=\"{label}\"]')"
 
 
 class Tab:
@@ -83,8 +97,13 @@ class Tab:
         self.call("Page.navigate", url=address)
         self.wait_until(f"location.href == {json.dumps(address)} && document.querySelector('h1')")
 
+    def point_at(self, label):
+        box = self.run(f"{labeled(label)}.getBoundingClientRect().toJSON()") if label else None
+        x, y = (box["x"] + 4, box["y"] + box["height"] / 2) if box else (0, 0)
+        self.call("Input.dispatchMouseEvent", type="mouseMoved", x=x, y=y)
+
     def press(self, label):
-        button = f"document.querySelector('[aria-label=\"{label}\"]')"
+        button = labeled(label)
         before = self.run(f"{button}.ariaPressed")
         self.run(f"{button}.click()")
         self.wait_until(f"{button}.ariaPressed != '{before}'")
@@ -99,7 +118,7 @@ class Tab:
 
 
 def faults(tab, site):
-    tab.call("Emulation.setDeviceMetricsOverride", width=1280, height=800, deviceScaleFactor=2,
+    tab.call("Emulation.setDeviceMetricsOverride", width=1280, height=1600, deviceScaleFactor=1,
              mobile=False)
     for scheme in ["light", "dark"]:
         tab.call("Emulation.setEmulatedMedia", features=[
@@ -107,13 +126,19 @@ def faults(tab, site):
             {"name": "prefers-color-scheme", "value": scheme},
             {"name": "prefers-reduced-motion", "value": "reduce"},
         ])
-        for query in ["puzzle=heart", "workshop"]:
+        for query in SCREENS:
             tab.visit(f"{site}/?{query}")
             for sound in ["on", "off"]:
-                seen = dict(tab.contrasts())
-                if seen["Sound"] < max(LEAST_CONTRAST, 0.9 * seen["How to play"]):
-                    yield f"{scheme}, ?{query}, sound {sound}: Sound has {seen['Sound']:.2f} to 1"
+                for is_pointed_at in [False, True]:
+                    tab.point_at("Sound" if is_pointed_at else None)
+                    seen = dict(tab.contrasts())
+                    least = {"Sound": max(LEAST_CONTRAST, 0.9 * seen["How to play"])}
+                    for name, contrast in seen.items():
+                        if contrast < least.get(name, LEAST_CONTRAST):
+                            yield f"{scheme}, ?{query}, sound {sound}: {name} has {contrast:.2f} to 1"
                 tab.press("Sound")
+                if "numbers" in query:
+                    tab.press("Pencil")
 
 
 class QuietFiles(http.server.SimpleHTTPRequestHandler):
