@@ -29,6 +29,11 @@ header {
 nav { display: flex }
 nav [aria-pressed]:not(:hover) { color: inherit; background: none }
 
+/* The look exempts a pressed button from forced colors, so it would inherit the page's pale ink. */
+@media (forced-colors: active) {
+  nav [aria-pressed] { forced-color-adjust: auto; color: inherit; background: none }
+}
+
 @media (max-width: 740px) {
   header { padding: 0.6rem 0.5rem 0.6rem 1rem }
   .name { font-size: 0.95rem }
