@@ -130,3 +130,16 @@ test "tabs that play in both modes at once keep the best score of each" {
     expect text_of(tab, "#tally, .drawn strong") == "1 of 20 drawn, 3 of 60 stars | {drawn}"
   }
 }
+
+test "on the front page, the name leaves a game as it is until it's won, and then moves on" {
+  (address, mode) = each(("/?by=numbers", "Numbers"), ("/", "Picture"))
+  tab = open_muted(address)
+  heading = `h1, .modes [aria-pressed="true"], #drops`
+  make_drops(tab, "23←")
+  tab.click("Carry the One")
+  expect text_of(tab, heading) == "Heart | {mode} | 1"
+  make_drops(tab, "46← 56←")
+  expect text_of(tab, heading) == "Heart | {mode} | 3" and tab.is_visible("Next puzzle")
+  tab.click("Carry the One")
+  expect text_of(tab, heading) == "Gem | {mode} | 0" and tab.address() == address
+}
