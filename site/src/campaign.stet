@@ -1,4 +1,5 @@
 // The screens for the levels, which are played in order.
+import ./frame
 import ./gallery { Gallery }
 import ./mode { Mode }
 import ./play { Play }
@@ -27,11 +28,17 @@ pub view LevelScreen(mode: Mode, index: Int) {
 }
 
 pub view Resume(mode: Mode) {
-  // This is chosen once, so that a puzzle doesn't vanish at the moment that it's solved.
+  // This doesn't follow the scores, so that a puzzle doesn't vanish at the moment that it's solved.
   var index = progress.first_unsolved(mode)
 
+  task choose_again {
+    restart on frame.name_presses
+
+    @index = progress.first_unsolved(mode)
+  }
+
   if @index is some(index) {
-    <LevelScreen mode={mode} index={index}/>
+    <LevelScreen key={index} mode={mode} index={index}/>
   } else {
     <Gallery mode={mode}/>
   }

@@ -6,6 +6,14 @@ import ./help { Help }
 import ./mode { Mode }
 import ./sound
 
+// On the front page, following the page's name changes no address, so that screen watches this.
+pub var name_presses = 0
+
+fn hear_name(event: PointerEvent) {
+  // With one of these keys, the link opens somewhere else.
+  if not (event.ctrl or event.meta or event.shift or event.alt) { @name_presses += 1 }
+}
+
 // Each screen draws its own frame, since only the outermost element hears every key. The help lists
 // `keys`, or else a puzzle's.
 pub view Frame(
@@ -20,7 +28,7 @@ pub view Frame(
   <div class="page dark" ...>
     <title>"{title} · Carry the One"</title>
     <header>
-      <a class="name" href={mode.front_page()}>
+      <a class="name" href={mode.front_page()} on.click={hear_name(event)}>
         <span class="logo" aria-hidden="true">"1"</span>"Carry the One"
       </a>
       <nav>
