@@ -311,3 +311,40 @@ test "a slide in another tab stops a motor, and one Undo takes back just the sli
   expect counting.is_visible("Run motor") and margin(counting, "left") == "0 0 0 0 0 3 0"
   expect totals_after(counting, "Undo") == "0 0 0 0 0 0 3"
 }
+
+const prompt = "Now press the end of another row."
+
+fn is_asking_for_an_end(tab: BrowserTab) -> Bool {
+  is_prompting = tab.texts(css(".notice")) == [prompt]
+  expect tab.count(css(".beacon")) == Int(is_prompting)
+  is_prompting
+}
+
+// From the left end of row 2 to the right end of row 4, with rows counted from 1.
+const my_pipe = css(`.pipe[d^="M50 150L"][d$="L650 350"]`)
+
+test "a pipe can be laid while another tab's motor runs, and that stops it" {
+  (counting, laying) = (open_to_paint(), open_tab("/?workshop"))
+  counting.click("Run motor")
+  for target in ["Pipe", cell(1, 0)] { laying.click(target) }
+  wait(2s)
+  expect is_asking_for_an_end(laying) and counting.is_visible("Stop motor")
+  laying.click(cell(3, 6))
+  counted = margin(laying, "left")
+  wait(2s)
+  expect counted != nothing_lit and counting.is_visible("Run motor")
+  for tab in [counting, laying] {
+    expect tab.count(my_pipe) == 1 and margin(tab, "left") == counted
+  }
+
+  laying.click("Undo")
+  for tab in [counting, laying] {
+    expect tab.count(css(".pipe")) == 0 and margin(tab, "left") == counted
+  }
+
+  laying.click(cell(1, 0))
+  for target in ["Bend /", cell(2, 2)] { counting.click(target) }
+  expect not is_asking_for_an_end(laying)
+  laying.click(cell(3, 6))
+  expect is_asking_for_an_end(laying) and laying.count(css(".pipe")) == 0
+}
