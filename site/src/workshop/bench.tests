@@ -348,3 +348,42 @@ test "a pipe can be laid while another tab's motor runs, and that stops it" {
   laying.click(cell(3, 6))
   expect is_asking_for_an_end(laying) and laying.count(css(".pipe")) == 0
 }
+
+// Every kind of change, as the presses that make it on a board that has one light, and whether it
+// changes only lights.
+const changes: List<(List<Text>, Bool)> = [
+  (["Paint", cell(1, 0)], true),
+  (["Drop", cell(0, 0)], true),
+  (["Run motor"], true),
+  (["Blank"], true),
+  (["Slide up"], true),
+  (["Undo"], true),
+  (["Bend /", cell(2, 2)], false),
+  (["Bend \\", cell(2, 2)], false),
+  (["Glass", cell(2, 2)], false),
+  (["Pipe", cell(5, 0), cell(6, 6)], false),
+  (["Spiral"], false),
+  (["Undo", "Undo"], false),
+]
+
+test "a half-laid pipe lasts just when another tab changes only lights, even if this one slept" {
+  set_time_limit(120s)
+  (presses, is_only_lights) = changes[each(0..changes.size)]
+  laying = open_to_paint()
+  for target in [cell(0, 0), "Pipe", cell(1, 0)] { laying.click(target) }
+
+  // Another browser makes the change, so that the test can choose whether this tab hears of it.
+  other = open_tab("/?gallery", browser: "other")
+  other.store(:local, saved_key, laying.stored(:local, saved_key))
+  for target in ["Sound", "Workshop"] + presses { other.click(target) }
+  is_heard = each(true, false)
+  laying.store(:local, saved_key, other.stored(:local, saved_key), is_heard: is_heard)
+  if is_heard { expect is_asking_for_an_end(laying) == is_only_lights }
+
+  laying.click(cell(3, 6))
+  expect laying.count(my_pipe) == Int(is_only_lights)
+  expect is_asking_for_an_end(laying) == not is_only_lights
+  laying.click(if is_only_lights { "Undo" } else { "Paint" })
+  expect laying.stored(:local, saved_key)?.cut('\n').0
+    == other.stored(:local, saved_key)?.cut('\n').0
+}
