@@ -53,7 +53,9 @@ pub view Play(
   live is_idle = @play.carry is none and not @notes.is_on
 
   // The drop that a press would make now.
-  live aimed: Step? = if (@aim else @reading) is some(cell) and @is_idle and @play.game.allows(cell) {
+  live aimed: Step? = if (@aim else @reading) is some(cell)
+      and @is_idle
+      and @play.game.allows(cell) {
     Step { cell, heading: @heading }
   } else {
     none

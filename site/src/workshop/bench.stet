@@ -61,8 +61,11 @@ pub helper workbench() {
 
   // Another tab has changed the board or its steps.
   fn take_saved() {
-    stop_work()
-    @design = restored(@saved.value.board)
+    theirs = restored(@saved.value.board)
+
+    // Lights make no difference to a half-laid pipe, and nothing else is at work while there's one.
+    if @loose_end is none or theirs.board != @design.board { stop_work() }
+    @design = theirs
     @history = saved_history()
   }
 
@@ -123,8 +126,10 @@ pub helper workbench() {
   }
 
   pub fn press(step: Step) {
+    // This settles too, but keeps a pipe's first end, unless another tab's change has ended that.
+    @saved.read_again()
     first_end = @loose_end
-    settle()
+    stop_work()
     before = @design
     use_tool(step, first_end) catch Loop(found) { refuse(found) }
     if @design != before { @history.record(before) }
