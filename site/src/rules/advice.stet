@@ -28,6 +28,16 @@ pub fn Adviser.new(puzzle: Puzzle) -> Adviser {
 pub fn Adviser.advise(edit self, game: Game, effort: Int = usual_effort) -> Advice {
   require not game.is_solved()
 
+  // It knows a way from wherever it names a drop or offers to go back to, and never forgets one.
+  claim @knows(game, game.drops.size - result.taken_back())
+  claim game.drops.size - result.taken_back() < game.puzzle.par()
+  claim every position, step in old @next_drops { @next_drops.get(position) == step }
+
+  // It never takes back a drop from which it knew a way.
+  claim every kept in 0..min(game.drops.size + 1, game.puzzle.par()) {
+    if (old self).knows(game, kept) { game.drops.size - result.taken_back() >= kept }
+  }
+
   puzzle = game.puzzle
   var solver = Solver(puzzle.board, puzzle.target, effort)
   var is_out_of_reach = game.drops.size >= puzzle.par()
@@ -49,6 +59,16 @@ pub fn Adviser.advise(edit self, game: Game, effort: Int = usual_effort) -> Advi
   }
 
   panic("a puzzle's start is always on its solution")
+}
+
+spec fn Advice.taken_back(self) -> Size {
+  if self is :take_back(count) | :unsure(count) { count } else { 0 }
+}
+
+// Whether it knows a way on from the game's first few drops.
+spec fn Adviser.knows(self, game: Game, kept: Int) -> Bool {
+  0 <= kept <= game.drops.size
+    and @next_drops.has(Position { drops: kept, lit: mask_of(game.lit_after(kept)) })
 }
 
 // `way` wins from the lights `start`, which took this many drops.
