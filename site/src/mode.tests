@@ -27,6 +27,16 @@ test "switching starts the same puzzle afresh, and the address holds the mode" {
   }
 }
 
+test "switching is no step for Back" {
+  tab = open_tab("/?gallery")
+  tab.click(css(`a[href$="gem"]`))
+  tab.click("Numbers")
+  expect tab.address() == "/?puzzle=gem&by=numbers"
+  tab.back()
+  expect text_of(tab, "h1") == "Puzzles" and mode_of(tab) == "Picture"
+  expect tab.address() == "/?gallery"
+}
+
 test "choosing the mode that's already on loses nothing" {
   tab = open_muted("/")
   make_drops(tab, "56←")

@@ -126,3 +126,12 @@ test "a game goes just the same with any use of the pencil, even in mid-ripple, 
 
   expect tab.stored_keys(:local) == ["carry-the-one.sound"]
 }
+
+test "with the pencil, a drag marks the cell where it began, and chooses the direction" {
+  tab = open_muted("/?puzzle=heart&by=numbers")
+  tab.click("Pencil")
+  tab.drag(cell(5, 6), cell(4, 6))
+  expect tab.count(css(".mark")) == 1 and tab.name_of(cell(5, 6)).ends_with(", marked")
+  expect tab.attribute("Carry up", "aria-pressed") == "true"
+  expect text_of(tab, ".ledger h2") == "Ledger, carrying up" and text_of(tab, "#drops") == "0"
+}

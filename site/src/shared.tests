@@ -39,6 +39,14 @@ test "a link to a board with a loop is never offered, and nor is a damaged one" 
   expect tab.is_visible("This link is damaged. It may have been cut short.")
 }
 
+test "a link's name may have 24 letters, and a longer or a blank one is Untitled" {
+  longest = "abcdefghijklmnopqrstuvwx"
+  (title, shown) = each((longest, longest), ("{longest}y", "Untitled"), ("%20%20", "Untitled"))
+  tab = open_tab("/?title={title}&shared=00..1-01l")
+  expect text_of(tab, "h1") == shown and text_of(tab, "#par") == "1"
+  expect margin(tab, "left") == "0" and tab.count(css(".wanted")) == 1
+}
+
 test "a friend's par can be beaten" {
   tab = open_tab("/?shared=00..2-01l-01l")
   tab.click(cell(0, 0))

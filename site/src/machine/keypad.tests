@@ -1,6 +1,6 @@
 import random
 import test_tabs { css, open_blank_tab, open_tab, wait, BrowserTab }
-import ../helpers { cell, margin, text_of }
+import ../helpers { cell, margin, open_muted, text_of }
 
 with test_tabs
 
@@ -83,6 +83,16 @@ test "a double click drops twice" {
   tab = open_tab("/")
   tab.double_click(cell(0, 0))
   expect drops_and_top_total(tab) == "2: 54"
+}
+
+test "Enter drops once, however often it repeats" {
+  tab = open_muted("/?puzzle=heart")
+  tab.focus(cell(5, 6))
+  tab.key_down("enter")
+  for _ in 0..3 { tab.key_repeat("enter") }
+  tab.key_up("enter")
+  wait(2s)
+  expect text_of(tab, "#drops") == "1" and margin(tab, "left") == "54 127 119 62 27 8"
 }
 
 type Way = mouse | enter | bare_click | pointer_and_click | late_click | no_click | called_off
@@ -195,6 +205,27 @@ test "in the workshop a held finger only reads with Drop, but paints with Paint"
     tab.tap("Undo")
     expect margin(tab, "left") == totals
   }
+}
+
+test "a held finger leaves the motor running, but a tap stops it, and is a step of its own" {
+  set_time_limit(120s)
+  tab = open_on_phone("/?workshop")
+  for label in ["Blank", "Run motor"] { tab.tap(label) }
+  hold(tab, 0, 0)
+  at_lift = margin(tab, "left")
+  wait(1s)
+  counted = margin(tab, "left")
+  expect tab.is_visible("Stop motor") and counted != at_lift and counted.starts_with("0 ")
+
+  tab.tap(cell(0, 0))
+  wait(2s)
+  tapped = margin(tab, "left")
+  expect tab.is_visible("Run motor") and tapped.starts_with("64 0 0 0 0 0 ")
+  expect not tapped.ends_with(" 0")
+  tab.tap("Undo")
+  expect margin(tab, "left") == "0{tapped[2..]}"
+  tab.tap("Undo")
+  expect margin(tab, "left") == "0 0 0 0 0 0 0"
 }
 
 // Everything that a drop would change, and what the browser has saved.

@@ -57,6 +57,18 @@ test "a pipe that's left half laid is forgotten" {
   expect text_of(tab, ".notice") == "Now press the end of another row."
 }
 
+test "a half-laid pipe that's led to a piped end frees that end, and is forgotten" {
+  tab = open_blank()
+  use(tab, "Pipe", [(1, 0), (3, 6)])
+  route = tab.attribute(css(".pipe"), "d")
+  for end in [cell(5, 0), cell(3, 6)] { tab.click(end) }
+  expect tab.count(css(".pipe, .beacon")) == 0 and text_of(tab, ".notice") == ""
+  tab.click("Undo")
+  expect tab.attribute(css(".pipe"), "d") == route
+  tab.click("Undo")
+  expect tab.count(css(".pipe")) == 0 and margin(tab, "left") == "0 0 0 0 0 0 0"
+}
+
 test "the motor won't drop on glass" {
   tab = open_blank()
   use(tab, "Glass", [(6, 6)])
@@ -86,6 +98,16 @@ test "the motor repeats the last drop, in that drop's direction" {
   tab.click("Run motor")
   tab.click("Stop motor")
   expect margin(tab, "left") == "0 0 0 64 0 0 0"
+}
+
+test "after Blank the motor drops in the corner again, and the carry's direction stays" {
+  tab = open_blank()
+  for target in ["Carry down", cell(2, 0), "Blank", "Run motor"] { tab.click(target) }
+  for count in 1..=3 {
+    expect becomes_true(1s, () => margin(tab, "left") == "0 0 0 0 0 0 {count}")
+  }
+
+  expect is_chosen(tab, "Carry down")
 }
 
 test "Undo takes back a bend, glass or a pipe, and Redo brings it back" {
@@ -121,6 +143,23 @@ test "the workshop's tape has the sum of the drop that's aimed, or else of the l
   expect text_of(tab, ".figure") == "1111101 125 | + 0000001 1 | = 1111110 126"
   tab.hover("Carry up")
   expect text_of(tab, ".figure") == "1111100 124 | + 0000001 1 | = 1111101 125"
+}
+
+test "only Drop has a tape and a preview, and neither shows a drop on glass" {
+  tab = open_blank()
+  use(tab, "Glass", [(0, 0)])
+  tab.hover(cell(6, 6))
+  expect tab.count(css(".tape, .preview")) == 0
+  use(tab, "Drop", [(6, 5)])
+  wait(2s)
+  tab.hover(cell(0, 0))
+  expect tab.count(css(".preview")) == 0
+  expect text_of(tab, ".tape h2, .figure")
+    == "Your last drop | 0000000 0 | + 0000010 2 | = 0000010 2"
+  tab.hover(cell(6, 5))
+  expect tab.count(css(".preview .hop")) == 1
+  expect text_of(tab, ".tape h2, .figure")
+    == "If you drop here | 0000010 2 | + 0000010 2 | = 0000100 4"
 }
 
 test "a saved board that has a loop, or is the wrong size, gives way to the spiral" {
