@@ -9,19 +9,16 @@ import ./finish { Finish, verdict }
 import ./frame { Frame }
 import ./hint { Hint }
 import ./ledger { Ledger }
-import ./machine/keypad { Keypad }
-import ./machine/machine { Machine }
-import ./machine/trails { Beacon, Preview, Sparks }
+import ./machine/aim { aiming }
+import ./machine/trails { Beacon }
 import ./mode { Mode }
 import ./pencil { Mark, pencil }
-import ./rules/carry { add_one }
+import ./playfield { DropTape, Playfield, UndoAndRedo, glass_notice }
 import ./rules/game { Game }
 import ./rules/grid { Cell, Direction, Lights }
 import ./rules/layout { Step }
 import ./rules/puzzle { Puzzle }
-import ./rules/sums { sums_of }
 import ./session { session }
-import ./tape { Tape }
 import ./tool_button { ToolButton }
 
 // `address` opens this puzzle in Picture. The children are shown once it's solved, and lead on.
@@ -37,10 +34,9 @@ pub view Play(
 ) {
   live play = session(puzzle, on.solve: on.solve(value))
   live notes = pencil()
+  live is_ready = not @notes.is_on and @play.carry is none and not @play.game.is_solved()
+  live aim = aiming(puzzle.board, @play.game.lit, @is_ready)
   var listener = shortcuts.Listener()
-  var heading = Direction.left
-  var aim: Cell? = none
-  var reading: Cell? = none
 
   // Numbers keeps the picture back until it's drawn.
   live shown_picture: Lights? = if mode == :picture or @play.is_finished {
@@ -50,33 +46,17 @@ pub view Play(
   }
 
   live shown_marks = if @play.is_finished { Set<Cell>() } else { @notes.marks }
-  live is_idle = @play.carry is none and not @notes.is_on
-
-  // The drop that a press would make now.
-  live aimed: Step? = if (@aim else @reading) is some(cell)
-      and @is_idle
-      and @play.game.allows(cell) {
-    Step { cell, heading: @heading }
-  } else {
-    none
-  }
-
-  live sums = if @aimed is some(drop) {
-    sums_of(puzzle.board, @play.game.lit, drop)
-  } else {
-    @play.game.last_sums()
-  }
 
   fn run(chosen: Action) {
     match chosen {
-      :turn(direction) => @heading = direction
+      :turn(direction) => @aim.turn(direction)
       :undo => @play.step_back()
       :redo => @play.step_forward()
       :restart => @play.take_back(@play.game.drops.size)
       :hint => {
         @play.ask_for_hint()
         if @play.hint is some(:drop(step)) {
-          @heading = step.heading
+          @aim.turn(step.heading)
           @notes.put_down()
         }
       }
@@ -84,16 +64,15 @@ pub view Play(
     }
   }
 
-  fn press(cell: Cell) {
+  fn press(step: Step) {
     if not @notes.is_on {
-      @play.drop(Step { cell, heading: @heading })
+      @play.drop(step)
     } else if not @play.is_finished {
-      @notes.press(cell)
+      @notes.press(step.cell)
     }
   }
 
   game = @play.game
-  layout = puzzle.board.layout
 
   <Frame
     title={puzzle.title}
@@ -112,66 +91,55 @@ pub view Play(
         if offers_link { <CopyLink/> }
       </Brief>
       <section>
-        <Machine
-          layout={layout}
-          lit={@play.lit}
+        <Playfield
+          layout={puzzle.board.layout}
+          lit={game.lit}
+          ripple={@play.carry}
           target={@shown_picture}
           goals_from={if mode == :numbers { puzzle.target } else { none }}
-          heading={@heading}
+          marks={@shown_marks}
+          aim={@aim}
+          can_hold={not @notes.is_on}
+          on.press={press(value)}
         >
           for cell in @shown_marks key (cell.row, cell.column) { <Mark cell={cell}/> }
           if @play.hint is some(:drop(step)) { <Beacon cell={step.cell}/> }
-          if @aimed is some(drop) {
-            <Preview layout={layout} drop={drop} carry={add_one(puzzle.board, game.lit, drop)}/>
-          }
-          if @play.carry is some(carry) { <Sparks layout={layout} carry={carry}/> }
-          <Keypad
-            layout={layout}
-            lit={game.lit}
-            target={@shown_picture}
-            marks={@shown_marks}
-            can_read={not @notes.is_on}
-            aim={edit @aim}
-            reading={edit @reading}
-            heading={edit @heading}
-            on.press={press(value)}
-          />
-        </Machine>
+        </Playfield>
         if @play.is_finished {
           <Finish drops={game.drops.size} par={puzzle.par()} on.retry={run(:restart)}>
             children()
           </Finish>
         } else {
           <div class="controls" class.with-pencil={mode == :numbers}>
-            <Compass heading={edit @heading}/>
-            <Buttons play={@play} mode={mode} notes={@notes} on.run={run(value)}/>
+            <Compass heading={@aim.heading} on.turn={@aim.turn(value)}/>
+            <PuzzleButtons play={@play} mode={mode} notes={@notes} on.run={run(value)}/>
           </div>
         }
         <Notice play={@play} mode={mode}/>
       </section>
       <section class="papers">
         if @shown_picture is none {
-          <Ledger puzzle={puzzle} lit={@play.lit} heading={@heading}/>
+          <Ledger puzzle={puzzle} lit={@play.lit} heading={@aim.heading}/>
         }
-        <Tape grid={layout.grid} sums={@sums} is_preview={@aimed is not none}/>
+        <DropTape grid={puzzle.grid()} aim={@aim} last_sums={() => @play.game.last_sums()}/>
       </section>
     </main>
   </Frame>
 }
 
-view Buttons(play: session, mode: Mode, notes: pencil, on.run: Action) {
+view PuzzleButtons(play: session, mode: Mode, notes: pencil, on.run: Action) {
   <div class="row">
     if mode == :numbers {
       <ToolButton label="Pencil" aria-pressed={notes.is_on} on.click={on.run(:pencil)}>
         <Icon name={icons.pencil}/>
       </ToolButton>
     }
-    <ToolButton label="Undo" disabled={not play.history.can_undo()} on.click={on.run(:undo)}>
-      <Icon name={icons.undo_2}/>
-    </ToolButton>
-    <ToolButton label="Redo" disabled={not play.history.can_redo()} on.click={on.run(:redo)}>
-      <Icon name={icons.redo_2}/>
-    </ToolButton>
+    <UndoAndRedo
+      can_undo={play.history.can_undo()}
+      can_redo={play.history.can_redo()}
+      on.undo={on.run(:undo)}
+      on.redo={on.run(:redo)}
+    />
     <ToolButton label="Restart" disabled={play.game.drops.is_empty()} on.click={on.run(:restart)}>
       <Icon name={icons.rotate_ccw}/>
     </ToolButton>
@@ -182,7 +150,7 @@ view Buttons(play: session, mode: Mode, notes: pencil, on.run: Action) {
 view Notice(play: session, mode: Mode) {
   <p class="notice" role="status">
     if play.has_hit_glass {
-      "That cell is under glass. Send a carry to it."
+      {glass_notice}
     } else if play.hint is some(advice) {
       <Hint advice={advice} lit={play.game.lit} on.take_back={play.take_back(value)}/>
     } else {

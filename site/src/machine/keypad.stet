@@ -1,7 +1,8 @@
-// An invisible button over each cell. `aim` is the cell that the pointer or the keyboard is on.
-// If `can_read`, a finger that's held on a cell presses nothing, and leaves that cell in `reading`.
+// An invisible button over each cell. If `can_hold`, a finger that's held on a cell presses
+// nothing, and only reads that cell's sum.
 import ../rules/grid { Cell, Direction, Lights }
 import ../rules/layout { Layout }
+import ./aim { aiming }
 import ./flick { Flick }
 import ./geometry { pitch }
 
@@ -14,11 +15,9 @@ pub view Keypad(
   layout: Layout,
   lit: Lights,
   target: read Lights?,
-  marks: Set<Cell> = Set(),
-  can_read: Bool,
-  edit aim: Cell?,
-  edit reading: Cell?,
-  edit heading: Direction,
+  marks: Set<Cell>,
+  aim: aiming,
+  can_hold: Bool,
   on.press: Cell,
 ) {
   // Tab stops only at this cell, and the arrow keys move it.
@@ -29,19 +28,19 @@ pub view Keypad(
   var released: Release? = none
 
   task end_reading_at_next_press {
-    run while @reading is not none
+    run while aim.held is not none
 
     // The hold may end with a click of its own, so this waits for a new press to begin. Scrolling
     // begins as a press does, but makes no click.
     await Window.wait_for(["pointerdown", "keydown"])
     await Window.wait_for(["click", "keyup"])
-    @reading = none
+    aim.forget_hold()
   }
 
   task end_reading_when_board_changes {
     restart on layout, lit
 
-    @reading = none
+    aim.forget_hold()
   }
 
   fn hold(cell: Cell, event: PointerEvent) {
@@ -55,16 +54,16 @@ pub view Keypad(
       began: event.time_stamp,
     }
 
-    @aim = cell
-    @reading = none
+    aim.point_at(cell)
+    aim.forget_hold()
   }
 
   fn pull(event: PointerEvent) {
     var flick = @held else return
     if flick.pointer != event.id { return }
     flick.move_to(event.client_x, event.client_y, event.width)
-    if flick.stage is :pulled(direction) { @heading = direction }
-    @aim = if flick.stage == :called_off { none } else { flick.cell }
+    if flick.stage is :pulled(direction) { aim.turn(direction) }
+    aim.point_at(if flick.stage == :called_off { none } else { flick.cell })
     @held = flick
   }
 
@@ -73,8 +72,8 @@ pub view Keypad(
     flick = @held else return
     if flick.pointer != event.id { return }
     @held = none
-    if can_read and event.touch and flick.is_hold(event.time_stamp) {
-      @reading = flick.cell
+    if can_hold and event.touch and flick.is_hold(event.time_stamp) {
+      aim.hold(flick.cell)
     } else if flick.stage != :called_off {
       on.press(flick.cell)
     }
@@ -90,16 +89,12 @@ pub view Keypad(
 
   // Some browsers open a menu for a long touch, which would cancel it or cover the board.
   fn hear_menu(event: PointerEvent) {
-    if can_read and event.touch { event.prevent_default() }
+    if can_hold and event.touch { event.prevent_default() }
   }
 
   fn call_off() {
     @held = none
-    @aim = none
-  }
-
-  fn leave(cell: Cell) {
-    if @aim == cell { @aim = none }
+    aim.point_at(none)
   }
 
   fn hear_key(cell: Cell, event: KeyEvent) {
@@ -113,7 +108,7 @@ pub view Keypad(
       event.prevent_default()
       next = layout.grid.neighbor(cell, direction) else return
       Window.focus("cell-{next.row}-{next.column}")
-      @aim = next
+      aim.point_at(next)
     }
   }
 
@@ -131,10 +126,10 @@ pub view Keypad(
       tabindex={if cell == @cursor { 0 } else { -1 }}
       on.focus={@cursor = cell}
       on.keydown={hear_key(cell, event)}
-      on.keyup.tab={@aim = cell}
-      on.blur={leave(cell)}
-      on.pointerenter={@aim = cell}
-      on.pointerleave={leave(cell)}
+      on.keyup.tab={aim.point_at(cell)}
+      on.blur={aim.leave(cell)}
+      on.pointerenter={aim.point_at(cell)}
+      on.pointerleave={aim.leave(cell)}
       on.pointerdown={hold(cell, event)}
       on.pointermove={pull(event)}
       on.pointerup={let_go(cell, event)}

@@ -40,7 +40,7 @@ pub fn Game.margin(self, side: Direction) -> List<Standing> {
   standings(@puzzle.grid(), @lit, @puzzle.target, side)
 }
 
-pub fn Game.allows(self, cell: Cell) -> Bool {
+fn Game.allows(self, cell: Cell) -> Bool {
   can_drop_on(@puzzle.board, cell) and not @is_solved()
 }
 

@@ -1,5 +1,6 @@
 // The workshop's state, and what each of its tools does.
 import storage
+import ../playfield { glass_notice }
 import ../ripple { ripple }
 import ../rules/board { Loop }
 import ../rules/carry { add_one }
@@ -48,8 +49,7 @@ pub helper workbench() {
   pub var refused: Loop? = none
 
   live rolling = ripple(full_grid)
-  pub live shown = @rolling.shown
-  pub live lit = @shown?.after else @design.lit
+  pub live carry = @rolling.shown
 
   task save {
     restart on @design, @history
@@ -154,7 +154,7 @@ pub helper workbench() {
   // Returns false if the drop is refused.
   fn drop(step: Step) -> ignorable Bool {
     if not can_drop_on(@design.board, step.cell) {
-      @notice = "That cell is under glass. Send a carry to it."
+      @notice = glass_notice
       return false
     }
 

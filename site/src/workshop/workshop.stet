@@ -4,18 +4,12 @@ import widgets/shortcuts
 import ../commands { workshop_commands }
 import ../compass { Compass }
 import ../frame { Frame }
+import ../machine/aim { aiming }
 import ../machine/geometry { exit_at }
-import ../machine/keypad { Keypad }
-import ../machine/machine { Machine }
-import ../machine/trails { Beacon, LoopTrail, Preview, Sparks }
-import ../rules/carry { add_one }
+import ../machine/trails { Beacon, LoopTrail }
+import ../playfield { DropTape, Playfield, UndoAndRedo }
 import ../rules/design { blank, spiral }
-import ../rules/grid { Cell, Direction }
-import ../rules/layout { Step }
-import ../rules/puzzle { can_drop_on }
-import ../rules/sums { sums_of }
-import ../tape { Tape }
-import ../tool_button { ToolButton }
+import ../rules/grid { Direction }
 import ./bench { Tool, workbench }
 import ./maker { PuzzleMaker }
 
@@ -23,25 +17,9 @@ import ./maker { PuzzleMaker }
 live bench = workbench()
 
 pub view Workshop() {
+  live is_ready = @bench.tool == :drop and @bench.carry is none
+  live aim = aiming(@bench.design.board, @bench.design.lit, @is_ready)
   var listener = shortcuts.Listener()
-  var heading = Direction.left
-  var aim: Cell? = none
-  var reading: Cell? = none
-
-  live is_idle = @bench.tool == :drop and @bench.shown is none
-  live aimed: Step? = if (@aim else @reading) is some(cell)
-      and @is_idle
-      and can_drop_on(@bench.design.board, cell) {
-    Step { cell, heading: @heading }
-  } else {
-    none
-  }
-
-  live sums = if @aimed is some(drop) {
-    sums_of(@bench.design.board, @bench.design.lit, drop)
-  } else {
-    @bench.last_sums
-  }
 
   task stop_on_leaving {
     on_exit(() => @bench.stop_work())
@@ -50,41 +28,33 @@ pub view Workshop() {
 
   fn hear_key(event: KeyEvent) {
     match @listener.press(event, workshop_commands) {
-      some(:turn(direction)) => @heading = direction
+      some(:turn(direction)) => @aim.turn(direction)
       some(:undo) => @bench.step_back()
       some(:redo) => @bench.step_forward()
       else => return
     }
   }
 
-  board = @bench.design.board
-  layout = board.layout
+  layout = @bench.design.board.layout
 
   <Frame title="Workshop" keys={workshop_commands} on.keydown={hear_key(event)}>
     <main class="bench">
       <Toolbox bench={@bench}/>
       <section>
-        <Machine layout={layout} lit={@bench.lit} target={none} heading={@heading}>
+        <Playfield
+          layout={layout}
+          lit={@bench.design.lit}
+          ripple={@bench.carry}
+          aim={@aim}
+          can_hold={@bench.tool == :drop}
+          on.press={@bench.press(value)}
+        >
           if @bench.loose_end is some(end) { <Beacon cell={exit_at(layout.grid, end).cell}/> }
           if @bench.refused is some(found) { <LoopTrail found={found}/> }
-          if @aimed is some(drop) {
-            <Preview layout={layout} drop={drop} carry={add_one(board, @bench.design.lit, drop)}/>
-          }
-          if @bench.shown is some(carry) { <Sparks layout={layout} carry={carry}/> }
-          <Keypad
-            layout={layout}
-            lit={@bench.design.lit}
-            target={none}
-            can_read={@bench.tool == :drop}
-            aim={edit @aim}
-            reading={edit @reading}
-            heading={edit @heading}
-            on.press={@bench.press(Step { cell: value, heading: @heading })}
-          />
-        </Machine>
+        </Playfield>
         <div class="controls">
-          <Compass heading={edit @heading}/>
-          <Buttons bench={@bench}/>
+          <Compass heading={@aim.heading} on.turn={@aim.turn(value)}/>
+          <WorkshopButtons bench={@bench}/>
         </div>
         <p class="notice" class.danger={@bench.refused is not none} role="status">
           {@bench.notice}
@@ -93,7 +63,7 @@ pub view Workshop() {
       <section class="papers">
         <PuzzleMaker design={@bench.design}/>
         if @bench.tool == :drop {
-          <Tape grid={layout.grid} sums={@sums} is_preview={@aimed is not none}/>
+          <DropTape grid={layout.grid} aim={@aim} last_sums={() => @bench.last_sums}/>
         }
       </section>
     </main>
@@ -137,18 +107,14 @@ view SlideRow(on.slide: Direction) {
   </div>
 }
 
-view Buttons(bench: workbench) {
+view WorkshopButtons(bench: workbench) {
   <div class="row">
-    <ToolButton label="Undo" disabled={not bench.history.can_undo()} on.click={bench.step_back()}>
-      <Icon name={icons.undo_2}/>
-    </ToolButton>
-    <ToolButton
-      label="Redo"
-      disabled={not bench.history.can_redo()}
-      on.click={bench.step_forward()}
-    >
-      <Icon name={icons.redo_2}/>
-    </ToolButton>
+    <UndoAndRedo
+      can_undo={bench.history.can_undo()}
+      can_redo={bench.history.can_redo()}
+      on.undo={bench.step_back()}
+      on.redo={bench.step_forward()}
+    />
     <button class="primary" on.click={bench.toggle_motor()}>
       <Icon name={if bench.is_motor_on { icons.pause } else { icons.play }}/>
       if bench.is_motor_on { "Stop motor" } else { "Run motor" }
