@@ -1,4 +1,4 @@
-import ./machine/keypad { name_of }
+import ./machine/labels { name_of }
 import ./rules/advice { Advice }
 import ./rules/grid { Lights }
 

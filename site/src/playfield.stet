@@ -15,6 +15,7 @@ pub const glass_notice = "That cell is under glass. Send a carry to it."
 
 // A board that can be aimed at and pressed. `lit` is how the last drop left it, and `ripple` is as
 // much of that drop's carry as has been shown. The children are a screen's own marks on the board.
+// If `can_hold`, a finger that's held on a cell reads its sum, and doesn't press it.
 pub view Playfield(
   layout: Layout,
   lit: Lights,

@@ -14,7 +14,7 @@ pub helper aiming(board: Board, lit: Lights, is_ready: Bool) {
   var pointed: Cell? = none
 
   // The cell that a finger has held, to read its sum.
-  pub var held: Cell? = none
+  var held: Cell? = none
 
   // The drop that a press would make now, and what would come of it.
   pub live drop: Step? = if (@pointed else @held) is some(cell)
@@ -27,6 +27,22 @@ pub helper aiming(board: Board, lit: Lights, is_ready: Bool) {
 
   pub live carry: Carry? = @drop.map(step => add_one(board, lit, step))
   pub live sums: List<Sum>? = @drop.map(step => sums_of(board, lit, step))
+
+  task forget_hold_at_next_press {
+    run while @held is not none
+
+    // The hold may end with a click of its own, so this waits for a new press to begin. Scrolling
+    // begins as a press does, but makes no click.
+    await Window.wait_for(["pointerdown", "keydown"])
+    await Window.wait_for(["click", "keyup"])
+    forget_hold()
+  }
+
+  task forget_hold_when_board_changes {
+    restart on board, lit
+
+    forget_hold()
+  }
 
   pub fn turn(direction: Direction) { @heading = direction }
   pub fn point_at(cell: Cell?) { @pointed = cell }

@@ -141,11 +141,13 @@ fn put_finger_on(tab: BrowserTab, row: Int, column: Int) {
   tab.finger_down(machine, F64(100 * column + 50), F64(100 * row + 50))
 }
 
-fn hold(tab: BrowserTab, row: Int, column: Int, time: Duration = 1s) {
+fn touch_for(tab: BrowserTab, row: Int, column: Int, time: Duration) {
   put_finger_on(tab, row, column)
   wait(time)
   tab.finger_up()
 }
+
+fn hold(tab: BrowserTab, row: Int, column: Int) { touch_for(tab, row, column, 1s) }
 
 fn tape(tab: BrowserTab) -> Text { text_of(tab, ".tape h2, .figure") }
 
@@ -171,7 +173,7 @@ test "a held finger only reads, and its sum stays while the page is scrolled" {
   expect text_of(tab, ".tape h2") == "Your last drop"
 }
 
-test "a finger that's held and then dragged drops, and so does a mouse that's held" {
+test "a finger that's held and then dragged drops, and so does a mouse's long press" {
   set_time_limit(120s)
   tab = open_on_phone("/?puzzle=heart")
   put_finger_on(tab, 5, 6)
@@ -251,7 +253,7 @@ test "a game goes just the same with any holds, even in mid-ripple, as with none
     } else {
       key = ["w", "d", "z", "z", "y"][rng.below(5)]
       for either in [tab, plain] {
-        hold(either, row, column, time: 0s)
+        touch_for(either, row, column, 0s)
         either.press(key)
       }
     }
@@ -265,7 +267,7 @@ test "a game goes just the same with any holds, even in mid-ripple, as with none
 test "half a second is what turns a tap into a hold" {
   tab = open_on_phone("/?puzzle=heart")
   for (time, drops) in [(499ms, "1"), (500ms, "1"), (0ms, "2"), (20s, "2")] {
-    hold(tab, 5, 6, time: time)
+    touch_for(tab, 5, 6, time)
     expect text_of(tab, "#drops") == drops
   }
 }

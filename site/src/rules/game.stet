@@ -40,9 +40,7 @@ pub fn Game.margin(self, side: Direction) -> List<Standing> {
   standings(@puzzle.grid(), @lit, @puzzle.target, side)
 }
 
-fn Game.allows(self, cell: Cell) -> Bool {
-  can_drop_on(@puzzle.board, cell) and not @is_solved()
-}
+fn Game.allows(self, cell: Cell) -> Bool { can_drop_on(@puzzle.board, cell) and not @is_solved() }
 
 // A drop on glass, or on a finished picture, is refused and costs nothing.
 pub fn Game.drop(edit self, step: Step) -> Carry? {
