@@ -25,6 +25,16 @@ pub table Tool | label: Str | guide: Str {
   glass        | "Glass"    | "Press a cell to cover it, or to uncover it."
 }
 
+// All that someone can ask of the bench.
+pub type Request =
+  | choose(Tool)
+  | press(Step)
+  | load(Design)
+  | slide(Direction)
+  | start_motor
+  | undo
+  | redo
+
 pub helper workbench() {
   live saved = storage.slot(
     "carry-the-one.workshop",
@@ -37,7 +47,6 @@ pub helper workbench() {
   pub var design = restored(@saved.value.board)
   pub var history = @saved.value.history.checked()
   pub var tool = Tool.drop
-  pub var notice = ""
   pub live is_motor_on = run_motor.running
   pub var last_sums = List<Sum>()
   var last_drop = corner_drop
@@ -47,6 +56,15 @@ pub helper workbench() {
 
   // The loop that the last change would have closed.
   pub var refused: Loop? = none
+
+  // Why the last change wasn't made.
+  var complaint = ""
+
+  pub live notice: Text = if @loose_end is none {
+    @complaint
+  } else {
+    "Now press the end of another row."
+  }
 
   live rolling = ripple(full_grid)
   pub live carry = @rolling.shown
@@ -62,91 +80,79 @@ pub helper workbench() {
   // Another tab has changed the board or its steps.
   fn take_saved() {
     theirs = restored(@saved.value.board)
+    stop_work()
 
-    // Lights make no difference to a half-laid pipe, and nothing else is at work while there's one.
-    if @loose_end is none or theirs.board != @design.board { stop_work() }
+    // Lights make no difference to a half-laid pipe.
+    if theirs.board != @design.board { @loose_end = none }
     @design = theirs
     @history = saved_history()
   }
 
   fn saved_history() -> History { @saved.value.history.checked(trusted: @history) }
 
-  pub fn choose(chosen: Tool) {
-    settle()
-    @tool = chosen
-  }
-
-  pub fn load(preset: Design) {
-    settle()
-    if preset != @design { @history.record(replace(edit @design, preset)) }
-    @last_drop = corner_drop
-  }
-
-  pub fn slide(direction: Direction) {
-    settle()
-    moved = slid(@design, direction) catch Loop(found) { return refuse(found) }
-    if moved != @design { @history.record(replace(edit @design, moved)) }
-  }
-
-  pub fn step_back() {
-    settle()
-    @history.undo(edit @design)
-  }
-
-  pub fn step_forward() {
-    settle()
-    @history.redo(edit @design)
-  }
-
-  pub fn toggle_motor() {
-    was_on = @is_motor_on
-    choose(:drop)
-    if was_on { return }
-
-    // The motor makes its first drop at once, unless there's glass in the way.
-    before = @design
-    run_motor()
-    if @design != before { @history.record(before) }
-  }
-
-  // Every change begins with this. A tab that was asleep hasn't heard what the others have saved.
-  fn settle() {
+  // Every request begins and ends here, so a tool has only to change the design or to complain.
+  pub fn ask(request: Request) {
+    // A tab that was asleep hasn't heard what the others have saved.
     @saved.read_again()
     stop_work()
+
+    // Only a press can finish a half-laid pipe.
+    if request is not :press(_) { @loose_end = none }
+
+    before = @design
+    carry_out(request) catch Loop(found) {
+      @refused = found
+      @complaint = "That would let a carry circle forever, so the board stays as it was."
+    }
+
+    if request is not :undo | :redo and @design != before { @history.record(before) }
   }
 
-  // Stops the machine, and forgets anything that was half done.
-  pub fn stop_work() {
+  // Choosing a tool stops the motor, as any request does.
+  pub fn toggle_motor() {
+    ask(if @is_motor_on { :choose(:drop) } else { :start_motor })
+  }
+
+  pub fn leave() {
+    stop_work()
+    @loose_end = none
+  }
+
+  // Stops the machine, and clears away all that was shown about the last change.
+  fn stop_work() {
     @rolling.cut_short()
     run_motor.stop()
-    @loose_end = none
     @refused = none
-    @notice = ""
+    @complaint = ""
     @last_sums = []
   }
 
-  pub fn press(step: Step) {
-    // This settles too, but keeps a pipe's first end, unless another tab's change has ended that.
-    @saved.read_again()
-    first_end = @loose_end
-    stop_work()
-    before = @design
-    use_tool(step, first_end) catch Loop(found) { refuse(found) }
-    if @design != before { @history.record(before) }
+  fn carry_out(request: Request) {
+    match request {
+      :choose(chosen) => @tool = chosen
+      :press(step) => use_tool(step)
+      :load(preset) => {
+        @design = preset
+        @last_drop = corner_drop
+      }
+      :slide(direction) => @design = slid(@design, direction)
+      :start_motor => {
+        // The motor makes its first drop at once, and the rest belong to that drop's step.
+        @tool = :drop
+        run_motor()
+      }
+      :undo => @history.undo(edit @design)
+      :redo => @history.redo(edit @design)
+    }
   }
 
-  fn refuse(found: Loop) {
-    @refused = found
-    @notice = "That would let a carry circle forever, so the board stays as it was."
-  }
-
-  fn use_tool(step: Step, first_end: RowEnd?) {
+  fn use_tool(step: Step) {
     match @tool {
       :drop => drop(step)
       :paint => @design.toggle_light(step.cell)
       :rising => @design.toggle_bend(step.cell, :rising)
       :falling => @design.toggle_bend(step.cell, :falling)
-      :pipe => lay_pipe(step.cell, first_end)
+      :pipe => lay_pipe(step.cell)
       :glass => @design.toggle_glass(step.cell)
     }
   }
@@ -154,7 +160,7 @@ pub helper workbench() {
   // Returns false if the drop is refused.
   fn drop(step: Step) -> ignorable Bool {
     if not can_drop_on(@design.board, step.cell) {
-      @notice = glass_notice
+      @complaint = glass_notice
       return false
     }
 
@@ -181,19 +187,19 @@ pub helper workbench() {
     }
   }
 
-  fn lay_pipe(cell: Cell, first_end: RowEnd?) {
+  fn lay_pipe(cell: Cell) {
+    first_end = @loose_end.take()
     end = RowEnd { row: cell.row, is_left: cell.column == 0 }
     if 0 < cell.column < max_side - 1 {
-      @notice = "A pipe starts and ends at the left or right edge."
+      @complaint = "A pipe starts and ends at the left or right edge."
     } else if @design.board.layout.other_end(end) is not none {
       @design.remove_pipe(end)
     } else if @design.board.layout.pipes.size >= max_pipes {
-      @notice = "There's only room for {max_pipes} pipes."
+      @complaint = "There's only room for {max_pipes} pipes."
     } else if first_end is some(from) {
-      if not @design.add_pipe(from, end) { @notice = "A pipe has to lead to another row." }
+      if not @design.add_pipe(from, end) { @complaint = "A pipe has to lead to another row." }
     } else {
       @loose_end = end
-      @notice = "Now press the end of another row."
     }
   }
 }

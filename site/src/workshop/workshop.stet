@@ -22,15 +22,15 @@ pub view Workshop() {
   var listener = shortcuts.Listener()
 
   task stop_on_leaving {
-    on_exit(() => @bench.stop_work())
+    on_exit(() => @bench.leave())
     await sleep(forever)
   }
 
   fn hear_key(event: KeyEvent) {
     match @listener.press(event, workshop_commands) {
       some(:turn(direction)) => @aim.turn(direction)
-      some(:undo) => @bench.step_back()
-      some(:redo) => @bench.step_forward()
+      some(:undo) => @bench.ask(:undo)
+      some(:redo) => @bench.ask(:redo)
       else => return
     }
   }
@@ -47,7 +47,7 @@ pub view Workshop() {
           ripple={@bench.carry}
           aim={@aim}
           can_hold={@bench.tool == :drop}
-          on.press={@bench.press(value)}
+          on.press={@bench.ask(:press(value))}
         >
           if @bench.loose_end is some(end) { <Beacon cell={exit_at(layout.grid, end).cell}/> }
           if @bench.refused is some(found) { <LoopTrail found={found}/> }
@@ -78,7 +78,7 @@ view Toolbox(bench: workbench) {
     </header>
     <div class="tools" role="group" aria-label="Tool">
       for tool in Tool.all {
-        <button aria-pressed={tool == bench.tool} on.click={bench.choose(tool)}>
+        <button aria-pressed={tool == bench.tool} on.click={bench.ask(:choose(tool))}>
           {tool.label}
         </button>
       }
@@ -87,10 +87,10 @@ view Toolbox(bench: workbench) {
     <div class="whole-board">
       <div class="row">
         <span class="eyebrow">"Start from"</span>
-        <button class="small" on.click={bench.load(blank())}>"Blank"</button>
-        <button class="small" on.click={bench.load(spiral())}>"Spiral"</button>
+        <button class="small" on.click={bench.ask(:load(blank()))}>"Blank"</button>
+        <button class="small" on.click={bench.ask(:load(spiral()))}>"Spiral"</button>
       </div>
-      <SlideRow on.slide={bench.slide(value)}/>
+      <SlideRow on.slide={bench.ask(:slide(value))}/>
     </div>
   </section>
 }
@@ -112,8 +112,8 @@ view WorkshopButtons(bench: workbench) {
     <UndoAndRedo
       can_undo={bench.history.can_undo()}
       can_redo={bench.history.can_redo()}
-      on.undo={bench.step_back()}
-      on.redo={bench.step_forward()}
+      on.undo={bench.ask(:undo)}
+      on.redo={bench.ask(:redo)}
     />
     <button class="primary" on.click={bench.toggle_motor()}>
       <Icon name={if bench.is_motor_on { icons.pause } else { icons.play }}/>
