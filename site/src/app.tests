@@ -1,5 +1,5 @@
 import test_tabs { BrowserTab, css, open_tab }
-import ./helpers { cell, follow_hints, open_muted }
+import ./helpers { cell, every_row, follow_hints, open_muted, save_board }
 
 with test_tabs
 
@@ -81,7 +81,7 @@ test "the workshop fits both windows with every tool, and its Slide buttons shar
   tab = open_muted("/?gallery")
 
   // A picture that's all under glass can't be scrambled, and saying so lengthens the left column.
-  tab.store(:local, "carry-the-one.workshop", "\"{List.filled(7, "3232323").join("-")}.\"")
+  save_board(tab, every_row("3232323"))
   for label in ["Workshop", "Scramble it"] { tab.click(label) }
   expect tab.has_text(css(".maker"), "couldn't scramble")
   (width, height) = each((1280, 800), (390, 844))

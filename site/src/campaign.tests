@@ -1,15 +1,12 @@
 import random
 import test_tabs { css, open_tab }
-import ./helpers { make_drops, open_muted, text_of }
+import ./helpers { make_drops, mode_of, open_muted, text_of }
 
 with test_tabs
 
 test "every level can be played to par, from the first to the last" {
   set_time_limit(120s)
-  tab = open_tab("/")
-
-  // With no sound, this long test can stay in the simulated browser.
-  tab.click("Sound")
+  tab = open_muted("/")
   for level in levels.all {
     expect text_of(tab, "h1") == level.picture.title and text_of(tab, "#drops") == "0"
     make_drops(tab, level.solution)
@@ -59,8 +56,7 @@ test "a wrong address is explained, and unreadable scores count as none" {
 }
 
 test "a better score replaces a worse one" {
-  tab = open_tab("/")
-  tab.click("Sound")
+  tab = open_muted("/")
   make_drops(tab, "00← 00← 23← 46← 56←")
   tab.click("Play again")
   make_drops(tab, "23← 46← 56←")
@@ -69,8 +65,7 @@ test "a better score replaces a worse one" {
 }
 
 test "the gallery shows a level's start until it's drawn, and then its picture" {
-  tab = open_tab("/?gallery")
-  tab.click("Sound")
+  tab = open_muted("/?gallery")
   card = `a[href$="tick"]`
   expect tab.count(css("{card} .on")) == 14
   tab.click(css(card))
@@ -96,7 +91,7 @@ test "scores that were saved before Numbers are Picture's, and each mode keeps i
   tab.click("Next puzzle")
   expect tab.address() == "/?puzzle=gem&by=numbers"
   tab.visit("/?by=numbers")
-  expect text_of(tab, `h1, .modes [aria-pressed="true"]`) == "Gem | Numbers"
+  expect text_of(tab, "h1") == "Gem" and mode_of(tab) == "Numbers"
 
   tab.click("Puzzles")
   expect text_of(tab, "#tally") == "1 of 20 drawn, 2 of 60 stars"
@@ -135,14 +130,15 @@ test "tabs that play in both modes at once keep the best score of each" {
 test "on the front page, the name leaves a game as it is until it's won, and then moves on" {
   (address, mode) = each(("/?by=numbers", "Numbers"), ("/", "Picture"))
   tab = open_muted(address)
-  heading = `h1, .modes [aria-pressed="true"], #drops`
   make_drops(tab, "23←")
   tab.click("Carry the One")
-  expect text_of(tab, heading) == "Heart | {mode} | 1"
+  expect text_of(tab, "h1, #drops") == "Heart | 1" and mode_of(tab) == mode
   make_drops(tab, "46← 56←")
-  expect text_of(tab, heading) == "Heart | {mode} | 3" and tab.is_visible("Next puzzle")
+  expect text_of(tab, "h1, #drops") == "Heart | 3" and mode_of(tab) == mode
+  expect tab.is_visible("Next puzzle")
   tab.click("Carry the One")
-  expect text_of(tab, heading) == "Gem | {mode} | 0" and tab.address() == address
+  expect text_of(tab, "h1, #drops") == "Gem | 0" and mode_of(tab) == mode
+  expect tab.address() == address
 }
 
 type Errand = waste_drops | win | win_elsewhere | leave | press_name
@@ -193,6 +189,6 @@ test "whatever has been won, and wherever, the name opens the first level that's
     }
 
     expect text_of(tab, "h1") == (shown.map(at => levels.all[at].picture.title) else "Puzzles")
-    expect text_of(tab, `.modes [aria-pressed="true"]`) == mode.title
+    expect mode_of(tab) == mode.title
   }
 }

@@ -1,5 +1,5 @@
 import test_tabs { BrowserTab, css, open_tab }
-import ./helpers { make_drops, text_of }
+import ./helpers { make_drops, open_muted, text_of }
 
 with test_tabs
 
@@ -58,8 +58,7 @@ test "the help says that a held finger reads" {
 }
 
 test "on each screen that has a board, every key in the help does something" {
-  tab = open_tab(each("/?puzzle=heart", "/?puzzle=heart&by=numbers", "/?workshop"))
-  tab.click("Sound")
+  tab = open_muted(each("/?puzzle=heart", "/?puzzle=heart&by=numbers", "/?workshop"))
   make_drops(tab, "56→")
   tab.hover("Sound")
   for key in keys_in_help(tab) {

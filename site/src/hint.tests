@@ -1,11 +1,10 @@
-import test_tabs { BrowserTab, open_tab }
+import test_tabs { BrowserTab }
 import ./helpers { follow_hints, make_drops, open_muted, text_of }
 
 with test_tabs
 
 test "a hint for a dark cell names no direction, and one after a wasted drop says that par is lost" {
-  tab = open_tab("/")
-  tab.click("Sound")
+  tab = open_muted("/")
   tab.click("Hint")
   expect text_of(tab, ".notice") == "Light row 3, column 4."
   make_drops(tab, "00←")
@@ -15,8 +14,7 @@ test "a hint for a dark cell names no direction, and one after a wasted drop say
 
 test "a hint whose search gave up says so, and still offers a way back" {
   set_time_limit(120s)
-  tab = open_tab("/?lucky=fiendish&number=9")
-  tab.click("Sound")
+  tab = open_muted("/?lucky=fiendish&number=9")
   make_drops(tab, "03←")
   tab.click("Hint")
   expect text_of(tab, ".notice")

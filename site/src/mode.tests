@@ -1,9 +1,7 @@
-import test_tabs { BrowserTab, css, open_tab }
-import ./helpers { follow_hints, make_drops, margin, open_muted, text_of }
+import test_tabs { css, open_tab }
+import ./helpers { follow_hints, make_drops, margin, mode_of, open_muted, text_of }
 
 with test_tabs
-
-fn mode_of(tab: BrowserTab) -> Text { text_of(tab, `.modes [aria-pressed="true"]`) }
 
 const puzzles = [
   "/?puzzle=arrow",

@@ -1,6 +1,6 @@
 import random
 import test_tabs { BrowserTab, css, open_tab, wait }
-import ./helpers { cell, make_drops, margin, open_muted, text_of }
+import ./helpers { cell, is_chosen, make_drops, margin, open_muted, text_of }
 
 with test_tabs
 
@@ -21,13 +21,11 @@ fn marked(tab: BrowserTab) -> List<Text> {
   found
 }
 
-fn is_pencil_on(tab: BrowserTab) -> Bool { tab.attribute("Pencil", "aria-pressed") == "true" }
-
 test "the pencil marks cells, even under glass, and only a reload forgets them" {
   tab = open_muted(dice)
   tab.press("p")
   for at in [0, 1, 2, 2] { tab.click(cell(at, at)) }
-  expect marked(tab) == ["00", "11"] and is_pencil_on(tab)
+  expect marked(tab) == ["00", "11"] and is_chosen(tab, "Pencil")
   expect text_of(tab, "#drops") == "0"
     and tab.is_disabled("Undo")
     and margin(tab, "left") == "0 7 7"
@@ -41,7 +39,7 @@ test "the pencil marks cells, even under glass, and only a reload forgets them" 
 
   tab.press("p")
   tab.click("Hint")
-  expect not is_pencil_on(tab)
+  expect not is_chosen(tab, "Pencil")
   tab.reload()
   expect marked(tab).is_empty()
 }
@@ -52,7 +50,7 @@ test "switching or leaving forgets the marks, and Picture has no pencil" {
   tab.click(cell(0, 0))
   tab.click("Puzzles")
   tab.back()
-  expect marked(tab).is_empty() and not is_pencil_on(tab)
+  expect marked(tab).is_empty() and not is_chosen(tab, "Pencil")
 
   tab.click("Pencil")
   tab.click(cell(0, 0))
@@ -61,7 +59,7 @@ test "switching or leaving forgets the marks, and Picture has no pencil" {
   tab.click(cell(2, 2))
   expect marked(tab).is_empty() and not tab.is_visible("Pencil") and text_of(tab, "#drops") == "1"
   tab.click("Numbers")
-  expect marked(tab).is_empty() and not is_pencil_on(tab)
+  expect marked(tab).is_empty() and not is_chosen(tab, "Pencil")
 }
 
 test "no carry is previewed while the pencil is on, and Enter marks too" {
@@ -80,7 +78,7 @@ test "a hint that names no drop leaves the pencil on" {
   tab.press("p")
   tab.press("h")
   tab.click("Take back 1 drop")
-  expect is_pencil_on(tab)
+  expect is_chosen(tab, "Pencil")
 }
 
 test "marks cost no stars, and a finished picture neither shows nor takes them" {
@@ -95,7 +93,7 @@ test "marks cost no stars, and a finished picture neither shows nor takes them" 
   for key in ["p", "z", "p", "y"] { tab.press(key) }
   tab.click(cell(2, 2))
   tab.click("Play again")
-  expect marked(tab) == ["01"] and is_pencil_on(tab)
+  expect marked(tab) == ["01"] and is_chosen(tab, "Pencil")
 }
 
 test "a game goes just the same with any use of the pencil, even in mid-ripple, as with none" {
@@ -132,6 +130,6 @@ test "with the pencil, a drag marks the cell where it began, and chooses the dir
   tab.click("Pencil")
   tab.drag(cell(5, 6), cell(4, 6))
   expect tab.count(css(".mark")) == 1 and tab.name_of(cell(5, 6)).ends_with(", marked")
-  expect tab.attribute("Carry up", "aria-pressed") == "true"
+  expect is_chosen(tab, "Carry up")
   expect text_of(tab, ".ledger h2") == "Ledger, carrying up" and text_of(tab, "#drops") == "0"
 }

@@ -1,6 +1,6 @@
 import random
 import test_tabs { css, open_tab, wait }
-import ./helpers { cell, digits, make_drops, margin, text_of }
+import ./helpers { cell, digits, make_drops, margin, open_muted, text_of }
 
 with test_tabs
 
@@ -176,8 +176,7 @@ test "the small picture has the target's cells, and no others" {
 }
 
 test "each letter chooses its direction, and R restarts and Y redoes" {
-  tab = open_tab("/")
-  tab.click("Sound")
+  tab = open_muted("/")
   for (key, name) in [("w", "up"), ("a", "left"), ("s", "down"), ("d", "right")] {
     tab.press(key)
     expect tab.name_of(css(`.compass [aria-pressed="true"]`)) == "Carry {name}"
@@ -191,8 +190,7 @@ test "each letter chooses its direction, and R restarts and Y redoes" {
 }
 
 test "a screen reader hears what's left to do, and each cell's parts" {
-  tab = open_tab("/")
-  tab.click("Sound")
+  tab = open_muted("/")
   expect text_of(tab, ".notice") == "3 to light, 5 to clear."
   tab.press_in(cell(5, 6), "space")
   expect text_of(tab, ".notice") == "2 to light, 2 to clear."
@@ -206,8 +204,7 @@ type Press = drop | undo | redo | restart
 
 test "any drops, undos and restarts, even in mid-ripple, leave the total that plain sums do" {
   set_time_limit(120s)
-  tab = open_tab("/")
-  tab.click("Sound")
+  tab = open_muted("/")
 
   // Each version is a total and its count of drops.
   var now = (7, 0), earlier = List<(Int, Int)>(), later = List<(Int, Int)>()

@@ -1,5 +1,5 @@
 import test_tabs { css, open_tab, wait }
-import ./helpers { cell, follow_hints, margin, text_of }
+import ./helpers { cell, every_row, follow_hints, margin, save_board, text_of }
 
 with test_tabs
 
@@ -24,7 +24,7 @@ test "a friend who follows the link draws the picture that was painted" {
 
 test "a board that's all glass makes no puzzle, and the page says so" {
   tab = open_tab("/?gallery")
-  tab.store(:local, "carry-the-one.workshop", "\"{List.filled(7, "3333333").join("-")}.\"")
+  save_board(tab, every_row("3333333"))
   tab.click("Workshop")
   tab.click("Scramble it")
   expect tab.is_visible("The machine couldn't scramble that. Try it with less glass.")
@@ -56,7 +56,7 @@ test "a friend's par can be beaten" {
 
 test "the difficulty that's chosen sets the shared puzzle's par" {
   tab = open_tab("/?gallery")
-  tab.store(:local, "carry-the-one.workshop", "\"{List.filled(7, "0101010").join("-")}.\"")
+  save_board(tab, every_row("0101010"))
   tab.click("Workshop")
   tab.type("Difficulty", "Tricky")
   tab.click("Scramble it")

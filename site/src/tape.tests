@@ -1,7 +1,6 @@
-import json
 import random
 import test_tabs { BrowserTab, css, open_tab, wait }
-import ./helpers { cell, text_of }
+import ./helpers { cell, save_board, text_of }
 import ./rules/board { Loop, all_steps }
 import ./rules/codes { design_code, puzzle_code }
 import ./rules/design { blank, full_grid }
@@ -75,7 +74,7 @@ fn aim_at_long_carry(seed: Int, is_puzzle: Bool = false) -> BrowserTab {
   drop = all_steps(design.board.layout).max_by(it => sums_of(design.board, design.lit, it).size)
     else panic("the board has no cells")
   tab = open_tab("/?workshop")
-  tab.store(:local, "carry-the-one.workshop", json.encode(design_code(design)))
+  save_board(tab, design_code(design))
   if is_puzzle {
     puzzle = Puzzle.drawn_by("", design.board, design.lit, [drop]) else panic("it drew nothing")
     tab.visit("/?shared={puzzle_code(puzzle)}")

@@ -1,5 +1,5 @@
 import random
-import test_tabs { css, open_blank_tab, open_tab, wait, BrowserTab }
+import test_tabs { BrowserTab, css, open_blank_tab, open_tab, wait }
 import ../helpers { cell, margin, open_muted, text_of }
 
 with test_tabs
@@ -116,8 +116,7 @@ fn press_by(tab: BrowserTab, way: Way, target: Str) {
 
 test "each press drops once unless it's called off, whatever press came just before it" {
   set_time_limit(120s)
-  tab = open_tab("/")
-  tab.click("Sound")
+  tab = open_muted("/")
   first = Way.all[each(0..Way.all.size)]
   var drops = 0
   for second in Way.all {

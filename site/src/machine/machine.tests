@@ -1,5 +1,5 @@
 import test_tabs { css, open_tab, wait }
-import ../helpers { cell }
+import ../helpers { cell, open_muted }
 
 with test_tabs
 
@@ -35,8 +35,7 @@ test "each pipe is drawn between its own two ends, in a lane and a color of its 
 }
 
 test "a carry is previewed along the pipe that it takes, and its sparks go the same way" {
-  tab = open_tab(fish)
-  tab.click("Sound")
+  tab = open_muted(fish)
   route = "M24 350L-50 350L-50 304L750 304L750 250L676 250"
   tab.hover(cell(3, 0))
   expect tab.attribute(css(".hop"), "d") == route

@@ -1,21 +1,15 @@
+import json
 import random
 import test_tabs { BrowserTab, css, open_tab, wait }
-import ../helpers { cell, margin }
+import ../helpers { cell, every_row, margin, open_blank, open_muted, save_board, workshop_key }
 
 with test_tabs
 
-const saved_key = "carry-the-one.workshop"
-const top_row_lit = "\"1111111{"-0000000".repeat(6)}.\""
-
-// With no sound, a test can stay in the simulated browser.
-fn open_to_paint() -> BrowserTab {
-  tab = open_tab("/?workshop")
-  for label in ["Sound", "Blank", "Paint"] { tab.click(label) }
-  tab
-}
+const top_row_lit = "1111111{"-0000000".repeat(6)}."
+const all_dark = every_row("0000000")
 
 test "a tab that was left open doesn't erase what was painted in another" {
-  (left_open, other) = (open_to_paint(), open_tab("/?workshop"))
+  (left_open, other) = (open_blank(tool: "Paint"), open_tab("/?workshop"))
   other.click("Paint")
   for column in 0..7 { other.click(cell(2, column)) }
   other.close()
@@ -90,10 +84,10 @@ fn Desk.change(edit self, from: Version, to: Version) -> Version {
 
 test "two tabs share one board and one Undo, which no reload changes" {
   set_time_limit(480s)
-  tabs = [open_to_paint(), open_tab("/?workshop")]
+  tabs = [open_blank(tool: "Paint"), open_tab("/?workshop")]
 
   // The model can't show the spiral, so it starts from a blank board that has no steps.
-  tabs[0].store(:local, saved_key, top_row_lit.replace("1", "0"))
+  save_board(tabs[0], all_dark)
   for tab in tabs { tab.reload() }
   var desk = Desk {}, now = Version {}, rng = random.new(each(0..4)), at = 0
   for _ in 0..100 {
@@ -110,8 +104,7 @@ test "two tabs share one board and one Undo, which no reload changes" {
 
 test "sixty steps are all undone and redone, wherever the reloads and changes of tab fall" {
   set_time_limit(480s)
-  tabs = [open_to_paint(), open_tab("/?workshop")]
-  tabs[0].click("Drop")
+  tabs = [open_blank(), open_tab("/?workshop")]
   var rng = random.new(each(0..2)), count = 0
   for (target, change) in [(cell(6, 6), 1), ("Undo", -1), ("Redo", 1)] {
     for _ in 0..60 {
@@ -125,10 +118,10 @@ test "sixty steps are all undone and redone, wherever the reloads and changes of
 }
 
 test "a tab that slept through another's work keeps it, whatever is pressed and undone" {
-  tab = open_to_paint()
+  tab = open_blank(tool: "Paint")
   for column in 0..2 { tab.click(cell(0, column)) }
   tab.press("z")
-  tab.store(:local, saved_key, top_row_lit, is_heard: false)
+  save_board(tab, top_row_lit, is_heard: false)
   match each("z", "y", "paint", "motor", "blank", "slide") {
     "paint" => tab.click(cell(3, 3))
     "motor" => tab.click("Run motor")
@@ -143,7 +136,7 @@ test "a tab that slept through another's work keeps it, whatever is pressed and 
 }
 
 test "a motor stops when its board is changed in another tab" {
-  (counting, painting) = (open_to_paint(), open_tab("/?workshop"))
+  (counting, painting) = (open_blank(tool: "Paint"), open_tab("/?workshop"))
   painting.click("Paint")
   counting.click("Run motor")
   wait(400ms)
@@ -153,7 +146,7 @@ test "a motor stops when its board is changed in another tab" {
 }
 
 test "the workshop still works while the browser has no room to save" {
-  tab = open_to_paint()
+  tab = open_blank(tool: "Paint")
   tab.set_storage_full(true)
   for column in 4..7 { tab.click(cell(0, column)) }
   tab.click("Undo")
@@ -164,9 +157,9 @@ test "the workshop still works while the browser has no room to save" {
 }
 
 test "a motor that slept through another tab's work stops, and leaves it as it is" {
-  tab = open_to_paint()
+  tab = open_blank(tool: "Paint")
   tab.click("Run motor")
-  tab.store(:local, saved_key, top_row_lit, is_heard: false)
+  save_board(tab, top_row_lit, is_heard: false)
   wait(1s)
   tab.reload()
   expect margin(tab, "left") == "127 0 0 0 0 0 0"
@@ -174,13 +167,13 @@ test "a motor that slept through another tab's work stops, and leaves it as it i
 
 test "only looking at the workshop saves nothing, even over a board that it can't use" {
   tab = open_tab("/?gallery")
-  tab.store(:local, saved_key, `"01-10."`)
+  save_board(tab, "01-10.")
   tab.click("Workshop")
-  expect tab.stored(:local, saved_key) == `"01-10."`
+  expect tab.stored(:local, workshop_key) == `"01-10."`
 }
 
 test "a picture that the motor has counted over can be undone after trying it as a puzzle" {
-  tab = open_to_paint()
+  tab = open_blank(tool: "Paint")
   for column in 4..7 { tab.click(cell(6, column)) }
   tab.type("Name", "Three dots")
   tab.type("Difficulty", "Tricky")
@@ -193,14 +186,14 @@ test "a picture that the motor has counted over can be undone after trying it as
 }
 
 test "a motor that glass keeps from starting costs no Undo, and keeps what can be redone" {
-  tab = open_to_paint()
+  tab = open_blank(tool: "Paint")
   for target in ["Glass", cell(6, 6), cell(1, 1), "Undo", "Run motor"] { tab.click(target) }
   tab.press("y")
   expect tab.count(css(".glass")) == 2
 }
 
 test "work that's undone by mistake can be brought back with no keyboard" {
-  tab = open_to_paint()
+  tab = open_blank(tool: "Paint")
   for target in [cell(0, 6), "Undo", "Redo"] { tab.click(target) }
   expect margin(tab, "left") == "1 0 0 0 0 0 0"
 }
@@ -209,7 +202,7 @@ const my_picture = "64 0 0 8 0 0 2"
 const nothing_lit = "0 0 0 0 0 0 0"
 
 fn paint_my_picture() -> BrowserTab {
-  tab = open_to_paint()
+  tab = open_blank(tool: "Paint")
   for target in [cell(0, 0), cell(3, 3), cell(6, 5)] { tab.click(target) }
   tab
 }
@@ -253,24 +246,24 @@ test "Undo and Redo work on the latest change, whichever tab made it" {
   expect totals_after(second, "Redo") == nothing_lit and margin(first, "left") == nothing_lit
 }
 
-const my_code = `"1000000-0000000-0000000-0001000-0000000-0000000-0000010."`
-const looped_code = `"4800000-8400000-0000000-0000000-0000000-0000000-0000000."`
+const my_code = "1000000-0000000-0000000-0001000-0000000-0000000-0000010."
+const looped_code = "4800000-8400000-0000000-0000000-0000000-0000000-0000000."
 
 // Saves my picture and these steps, either before the workshop opens or while it's open.
 fn open_with_steps(steps: Str) -> BrowserTab {
-  tab = open_to_paint()
+  tab = open_blank(tool: "Paint")
   is_heard = each(false, true)
-  tab.store(:local, saved_key, my_code + steps, is_heard: is_heard)
+  save_board(tab, my_code, steps: steps, is_heard: is_heard)
   if not is_heard { tab.reload() }
   tab
 }
 
-fn steps_line(earlier: Str, later: Str) -> Text {
-  "\n\{\"earlier\":[{earlier}],\"later\":[{later}]}"
+fn steps_line(earlier: List<Text>, later: List<Text>) -> Text {
+  "\n\{\"earlier\":{json.encode(earlier)},\"later\":{json.encode(later)}}"
 }
 
 test "the saved steps' spelling doesn't change, since people's browsers hold them" {
-  tab = open_with_steps(steps_line(top_row_lit, top_row_lit.replace("1", "0")))
+  tab = open_with_steps(steps_line([top_row_lit], [all_dark]))
   expect totals_after(tab, "Undo") == "127 0 0 0 0 0 0"
   expect totals_after(tab, "Redo") == my_picture
   expect totals_after(tab, "Redo") == nothing_lit
@@ -280,11 +273,11 @@ test "a board whose steps are missing, damaged or have a loop opens with nothing
   tab = open_with_steps(
     each(
       "",
-      steps_line(top_row_lit, top_row_lit).first_bytes(100),
-      steps_line("{looped_code},{top_row_lit}", top_row_lit),
-      steps_line(top_row_lit, "{looped_code},{top_row_lit}"),
-      steps_line(top_row_lit, `"01-10."`),
-      steps_line("7", top_row_lit),
+      steps_line([top_row_lit], [top_row_lit]).first_bytes(100),
+      steps_line([looped_code, top_row_lit], [top_row_lit]),
+      steps_line([top_row_lit], [looped_code, top_row_lit]),
+      steps_line([top_row_lit], ["01-10."]),
+      steps_line(["7"], [top_row_lit]).replace(`"7"`, "7"),
     )
   )
   expect margin(tab, "left") == my_picture and tab.is_disabled("Undo") and tab.is_disabled("Redo")
@@ -303,7 +296,7 @@ test "Undo in another tab stops a motor, and takes back its whole run" {
 }
 
 test "a slide in another tab stops a motor, and one Undo takes back just the slide" {
-  (counting, other) = (open_to_paint(), open_tab("/?workshop"))
+  (counting, other) = (open_blank(tool: "Paint"), open_tab("/?workshop"))
   counting.click("Run motor")
   wait(400ms)
   other.click("Slide up")
@@ -324,7 +317,7 @@ fn is_asking_for_an_end(tab: BrowserTab) -> Bool {
 const my_pipe = css(`.pipe[d^="M50 150L"][d$="L650 350"]`)
 
 test "a pipe can be laid while another tab's motor runs, and that stops it" {
-  (counting, laying) = (open_to_paint(), open_tab("/?workshop"))
+  (counting, laying) = (open_blank(tool: "Paint"), open_tab("/?workshop"))
   counting.click("Run motor")
   for target in ["Pipe", cell(1, 0)] { laying.click(target) }
   wait(2s)
@@ -369,21 +362,22 @@ const changes: List<(List<Text>, Bool)> = [
 test "a half-laid pipe lasts just when another tab changes only lights, even if this one slept" {
   set_time_limit(120s)
   (presses, is_only_lights) = changes[each(0..changes.size)]
-  laying = open_to_paint()
+  laying = open_blank(tool: "Paint")
   for target in [cell(0, 0), "Pipe", cell(1, 0)] { laying.click(target) }
 
   // Another browser makes the change, so that the test can choose whether this tab hears of it.
-  other = open_tab("/?gallery", browser: "other")
-  other.store(:local, saved_key, laying.stored(:local, saved_key))
-  for target in ["Sound", "Workshop"] + presses { other.click(target) }
+  other = open_muted("/?gallery", browser: "other")
+  other.store(:local, workshop_key, laying.stored(:local, workshop_key))
+  other.click("Workshop")
+  for target in presses { other.click(target) }
   is_heard = each(true, false)
-  laying.store(:local, saved_key, other.stored(:local, saved_key), is_heard: is_heard)
+  laying.store(:local, workshop_key, other.stored(:local, workshop_key), is_heard: is_heard)
   if is_heard { expect is_asking_for_an_end(laying) == is_only_lights }
 
   laying.click(cell(3, 6))
   expect laying.count(my_pipe) == Int(is_only_lights)
   expect is_asking_for_an_end(laying) == not is_only_lights
   laying.click(if is_only_lights { "Undo" } else { "Paint" })
-  expect laying.stored(:local, saved_key)?.cut('\n').0
-    == other.stored(:local, saved_key)?.cut('\n').0
+  expect laying.stored(:local, workshop_key)?.cut('\n').0
+    == other.stored(:local, workshop_key)?.cut('\n').0
 }

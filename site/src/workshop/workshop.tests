@@ -1,13 +1,7 @@
-import test_tabs { BrowserTab, css, open_tab, wait, becomes_true }
-import ../helpers { cell, margin, text_of }
+import test_tabs { BrowserTab, becomes_true, css, open_tab, wait }
+import ../helpers { cell, is_chosen, margin, open_blank, open_muted, save_board, text_of }
 
 with test_tabs
-
-fn open_blank() -> BrowserTab {
-  tab = open_tab("/?workshop")
-  tab.click("Blank")
-  tab
-}
 
 fn use(tab: BrowserTab, tool: Str, cells: [(Int, Int)]) {
   tab.click(tool)
@@ -37,7 +31,7 @@ test "the bend that would close a loop is refused, and the loop is shown" {
 }
 
 test "a pipe takes overflow to another row, can't close a loop, and can be taken away" {
-  tab = open_blank()
+  tab = open_blank(has_sound: true)
   use(tab, "Pipe", [(1, 0), (4, 6), (1, 6), (4, 0)])
   expect tab.has_text(css(".notice"), "circle forever")
   expect tab.count(css(".pipe")) == 1 and tab.count(css(".drain")) == 26
@@ -78,7 +72,7 @@ test "the motor won't drop on glass" {
 }
 
 test "the board is still there after a reload, and leaving stops the motor" {
-  tab = open_blank()
+  tab = open_blank(has_sound: true)
   use(tab, "Paint", [(0, 0), (0, 1), (0, 0)])
   use(tab, "Bend /", [(3, 3)])
   tab.reload()
@@ -91,7 +85,7 @@ test "the board is still there after a reload, and leaving stops the motor" {
 }
 
 test "the motor repeats the last drop, in that drop's direction" {
-  tab = open_blank()
+  tab = open_blank(has_sound: true)
   tab.click("Carry down")
   tab.click(cell(2, 0))
   tab.click("Carry up")
@@ -136,8 +130,7 @@ test "the pipe tool says why a pipe can't be laid" {
 }
 
 test "the workshop's tape has the sum of the drop that's aimed, or else of the last one" {
-  tab = open_tab("/?workshop")
-  tab.click("Sound")
+  tab = open_muted("/?workshop")
   tab.click(cell(6, 6))
   wait(2s)
   expect text_of(tab, ".figure") == "1111101 125 | + 0000001 1 | = 1111110 126"
@@ -165,7 +158,7 @@ test "only Drop has a tape and a preview, and neither shows a drop on glass" {
 test "a saved board that has a loop, or is the wrong size, gives way to the spiral" {
   tab = open_tab("/?gallery")
   looped = "4800000-8400000" + "-0000000".repeat(5)
-  tab.store(:local, "carry-the-one.workshop", "\"{each(looped, "01-10")}.\"")
+  save_board(tab, "{each(looped, "01-10")}.")
   tab.click("Workshop")
   expect margin(tab, "left") == "127 127 127 119 127 127 124"
 }
@@ -179,8 +172,6 @@ fn lit_cells(tab: BrowserTab) -> Text {
 
   lit.join(" ")
 }
-
-fn is_chosen(tab: BrowserTab, label: Str) -> Bool { tab.attribute(label, "aria-pressed") == "true" }
 
 test "lights slide round the edges and back, and the tool and the carry's direction stay" {
   tab = open_blank()
@@ -211,7 +202,6 @@ test "bends and glass slide with their cells" {
 
 test "a pipe slides down with its rows, and stays put when the board slides sideways" {
   tab = open_blank()
-  tab.click("Sound")
   use(tab, "Paint", [(6, 0)])
   use(tab, "Pipe", [(6, 0), (0, 6)])
   tab.click("Slide down")
@@ -265,7 +255,7 @@ test "sliding a full row along itself is no step, and keeps what can be redone" 
 
 test "a slide stops the motor, and is a step apart from its run" {
   tab = open_blank()
-  for label in ["Sound", "Run motor"] { tab.click(label) }
+  tab.click("Run motor")
   expect becomes_true(5s, () => margin(tab, "left") == "0 0 0 0 0 0 5")
   tab.click("Slide down")
   wait(2s)
@@ -280,7 +270,6 @@ test "a slide stops the motor, and is a step apart from its run" {
 
 test "a slide in the middle of a ripple moves the whole sum, and the motor keeps its own cell" {
   tab = open_blank()
-  tab.click("Sound")
   use(tab, "Paint", [(2, 4), (2, 3), (2, 2)])
   use(tab, "Drop", [(2, 4)])
   expect margin(tab, "left") == "0 0 24 0 0 0 0"
