@@ -1,7 +1,28 @@
-import test_tabs { BrowserTab }
-import ./helpers { follow_hints, make_drops, open_muted, text_of }
+import test_tabs { BrowserTab, css, open_tab, wait }
+import ./helpers { cell, follow_hints, make_drops, margin, open_muted, text_of }
 
 with test_tabs
+
+test "a hint names a drop, marks its cell and sets the direction, until a drop is made" {
+  tab = open_tab("/?puzzle=tick")
+  tab.click("Hint")
+  expect text_of(tab, ".notice") == "Drop on row 3, column 2, and carry up."
+  expect tab.count(css(`.beacon [x="106"][y="206"]`)) == 1
+  tab.click(cell(2, 1))
+  expect tab.count(css(".beacon")) == 0
+  tab.press("h")
+  tab.click(cell(2, 5))
+  wait(3s)
+  expect text_of(tab, "#verdict") == "Drawn in 2 drops, right on par!"
+}
+
+test "after a wrong turn, the hint offers to take back just the wasted drops" {
+  tab = open_tab("/")
+  make_drops(tab, "56← 00← 30← 40←")
+  tab.click("Hint")
+  tab.click("Take back 3 drops")
+  expect margin(tab, "left") == "54 127 119 62 27 8" and text_of(tab, "#drops") == "1"
+}
 
 test "a hint for a dark cell names no direction, and one after a wasted drop says that par is lost" {
   tab = open_muted("/")

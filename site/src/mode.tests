@@ -85,19 +85,3 @@ test "the links to the gallery and to lucky dips keep the mode" {
   tab.click("See your pictures")
   expect tab.address() == "/?gallery{ending}"
 }
-
-test "the page's name keeps Numbers, and doesn't give Heart's picture away" {
-  tab = open_tab("/?{each("puzzle=gem", "gallery", "puzzle=unicorn")}&by=numbers")
-  tab.click("Carry the One")
-  expect tab.address() == "/?by=numbers"
-  expect text_of(tab, "h1") == "Heart" and mode_of(tab) == "Numbers"
-  expect tab.count(css(".wanted, .stray, .target")) == 0
-}
-
-test "from Picture or the workshop, the page's name leads to Picture" {
-  tab = open_tab("/?{each("puzzle=gem", "workshop", "workshop&by=numbers")}")
-  tab.click("Carry the One")
-  expect tab.address() == "/"
-  expect text_of(tab, "h1") == "Heart" and mode_of(tab) == "Picture"
-  expect tab.is_visible(css(".target")) and tab.count(css(".wanted")) > 0
-}

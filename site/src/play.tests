@@ -30,15 +30,6 @@ test "a drop adds to the total that its carry runs toward" {
   expect text_of(tab, "#drops") == "2"
 }
 
-test "the arrow keys move between cells and stop at the edge, and Enter drops" {
-  tab = open_tab("/")
-  tab.focus(cell(4, 5))
-  for key in ["right", "right", "down", "enter"] { tab.press(key) }
-  wait(2s)
-  expect margin(tab, "left") == "54 127 119 62 27 8"
-  expect tab.name_of(cell(5, 3)) == "row 6, column 4: lit, in the picture"
-}
-
 test "a carry ripples one cell at a time, and the total follows it" {
   tab = open_tab("/")
   tab.click(cell(5, 6))
@@ -64,19 +55,6 @@ test "pointing at a cell shows what the drop is worth and where it would land" {
   expect digits(tab, 7) == heart_start
   tab.hover("Carry up")
   expect tab.count(css(".preview")) == 0
-}
-
-test "the tape writes out the drop that's aimed, or else the last one" {
-  tab = open_tab("/")
-  tab.click(cell(4, 5))
-  wait(2s)
-  tab.hover(cell(1, 4))
-  expect text_of(tab, ".tape h2, .tape h3") == "If you drop here | Row 2 ←"
-  expect text_of(tab, ".figure") == "1111111 127 | + 0000100 4 | = 10000011 131"
-  expect text_of(tab, ".remark") == "128 goes down the drain, leaving 3"
-  tab.hover("Carry up")
-  expect text_of(tab, ".tape h2, .tape h3") == "Your last drop | Row 5 ←"
-  expect text_of(tab, ".sum p") == "0011011 27 | + 0000010 2 | = 0011101 29"
 }
 
 test "Undo takes back a drop in mid-ripple, or a restart, and Redo makes it again" {
@@ -105,50 +83,12 @@ test "the shortcuts work before anything has the focus" {
   expect digits(tab, 7) == heart_start
 }
 
-test "the tape has a sum for each run of a carry that goes through pipes" {
-  tab = open_tab("/?puzzle=dice")
-  make_drops(tab, "21←")
-  tab.hover("Undo")
-  expect digits(tab, 3) == "001 000 001"
-  expect text_of(tab, ".sum h3") == "Row 3 ← | Row 2 ← | Row 1 ←"
-  expect tab.texts(css(".sum p")) == [
-    "111 7",
-    "+ 010 2",
-    "= 1001 9",
-    "8 goes into the pipe, leaving 1. The carried one is worth 1 in row 2.",
-    "7 + 1 = 8",
-    "8 goes into the pipe, leaving 0. The carried one is worth 1 in row 1.",
-    "0 + 1 = 1",
-  ]
-}
-
 test "bends are drawn the way that they turn a carry" {
   tab = open_tab("/?puzzle=tick")
   expect tab.attribute(css(`[transform="translate(150 150)"] .bend`), "d") == "M-30 30L30 -30"
   expect tab.attribute(css(`[transform="translate(350 150)"] .bend`), "d") == "M-30 -30L30 30"
   make_drops(tab, "21↑")
   expect digits(tab, 6) == "000000 000001 000011 100101 010111"
-}
-
-test "a hint names a drop, marks its cell and sets the direction, until a drop is made" {
-  tab = open_tab("/?puzzle=tick")
-  tab.click("Hint")
-  expect text_of(tab, ".notice") == "Drop on row 3, column 2, and carry up."
-  expect tab.count(css(`.beacon [x="106"][y="206"]`)) == 1
-  tab.click(cell(2, 1))
-  expect tab.count(css(".beacon")) == 0
-  tab.press("h")
-  tab.click(cell(2, 5))
-  wait(3s)
-  expect text_of(tab, "#verdict") == "Drawn in 2 drops, right on par!"
-}
-
-test "after a wrong turn, the hint offers to take back just the wasted drops" {
-  tab = open_tab("/")
-  make_drops(tab, "56← 00← 30← 40←")
-  tab.click("Hint")
-  tab.click("Take back 3 drops")
-  expect margin(tab, "left") == "54 127 119 62 27 8" and text_of(tab, "#drops") == "1"
 }
 
 test "a drop on glass is explained, and costs nothing" {

@@ -1,6 +1,6 @@
 import random
 import test_tabs { BrowserTab, css, open_tab, wait }
-import ./helpers { cell, save_board, text_of }
+import ./helpers { cell, digits, make_drops, save_board, text_of }
 import ./rules/board { Loop, all_steps }
 import ./rules/codes { design_code, puzzle_code }
 import ./rules/design { blank, full_grid }
@@ -9,6 +9,36 @@ import ./rules/puzzle { Puzzle }
 import ./rules/sums { sums_of }
 
 with test_tabs
+
+test "the tape writes out the drop that's aimed, or else the last one" {
+  tab = open_tab("/")
+  tab.click(cell(4, 5))
+  wait(2s)
+  tab.hover(cell(1, 4))
+  expect text_of(tab, ".tape h2, .tape h3") == "If you drop here | Row 2 ←"
+  expect text_of(tab, ".figure") == "1111111 127 | + 0000100 4 | = 10000011 131"
+  expect text_of(tab, ".remark") == "128 goes down the drain, leaving 3"
+  tab.hover("Carry up")
+  expect text_of(tab, ".tape h2, .tape h3") == "Your last drop | Row 5 ←"
+  expect text_of(tab, ".sum p") == "0011011 27 | + 0000010 2 | = 0011101 29"
+}
+
+test "the tape has a sum for each run of a carry that goes through pipes" {
+  tab = open_tab("/?puzzle=dice")
+  make_drops(tab, "21←")
+  tab.hover("Undo")
+  expect digits(tab, 3) == "001 000 001"
+  expect text_of(tab, ".sum h3") == "Row 3 ← | Row 2 ← | Row 1 ←"
+  expect tab.texts(css(".sum p")) == [
+    "111 7",
+    "+ 010 2",
+    "= 1001 9",
+    "8 goes into the pipe, leaving 1. The carried one is worth 1 in row 2.",
+    "7 + 1 = 8",
+    "8 goes into the pipe, leaving 0. The carried one is worth 1 in row 1.",
+    "0 + 1 = 1",
+  ]
+}
 
 test "the tape says when a carry goes round a bend, and names each line that it runs along" {
   tab = open_tab("/?puzzle=tick")
@@ -40,7 +70,7 @@ test "the tape says so when a bend turns a carry straight down a drain" {
   expect text_of(tab, ".remark") == "8 goes round the bend and down the drain, leaving 48"
 }
 
-test "and when one turns it straight into a pipe" {
+test "the tape says so when a bend turns a carry straight into a pipe" {
   tab = open_tab("/?shared=90-10-00.0l2l.1-21l")
   tab.click("Carry up")
   tab.hover(cell(1, 0))

@@ -85,6 +85,15 @@ test "a double click drops twice" {
   expect drops_and_top_total(tab) == "2: 54"
 }
 
+test "the arrow keys move between cells and stop at the edge, and Enter drops" {
+  tab = open_tab("/")
+  tab.focus(cell(4, 5))
+  for key in ["right", "right", "down", "enter"] { tab.press(key) }
+  wait(2s)
+  expect margin(tab, "left") == "54 127 119 62 27 8"
+  expect tab.name_of(cell(5, 3)) == "row 6, column 4: lit, in the picture"
+}
+
 test "Enter drops once, however often it repeats" {
   tab = open_muted("/?puzzle=heart")
   tab.focus(cell(5, 6))

@@ -30,7 +30,7 @@ test "a lucky number keeps its puzzle" {
       + ".7-33u-25l-50u-26l-24u-02l-11l"
 }
 
-test "so do the first hundred numbers of each difficulty" {
+test "the first hundred lucky numbers of each difficulty keep their puzzles" {
   set_time_limit(120s)
   (difficulty, expected) = each(
     (Difficulty.gentle, "8057567e71f451eb"),

@@ -10,7 +10,7 @@ test "a scrambled puzzle's target is the picture that it was made from" {
   expect made.target == picture and made.par() == 3
 }
 
-test "that holds of any picture on any board" (seed: u32) {
+test "on any board, a scrambled puzzle's target is the picture that it was made from" (seed: u32) {
   var rng = random.new(seed)
   board = any_board(edit rng)
   picture = any_lights(board, rng.float(), edit rng)
