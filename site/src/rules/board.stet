@@ -15,6 +15,7 @@ pub spec fn drains_within(layout: Layout, step: Step, hops: Int) -> Bool {
   drains_within(layout, next, hops - 1)
 }
 
+// The rule that every Board keeps: whichever way a carry sets out, its track reaches a drain.
 pub spec fn has_no_loop(layout: Layout) -> Bool {
   every step: Step {
     if layout.grid.has(step.cell) { drains_within(layout, step, longest_track) }
@@ -41,15 +42,10 @@ proof fn drain_alike(layout: Layout, other: Layout, step: Step, hops: Size) {
 }
 
 pub type Board { pub readonly layout: Layout }
-  claim every step: Step {
-    if @layout.grid.has(step.cell) { drains_within(@layout, step, longest_track) }
-  }
+  claim has_no_loop(@layout)
 
 pub fn Board.new(layout: Layout) -> Board fails Loop {
-  claim succeeds == (every step: Step {
-    if layout.grid.has(step.cell) { drains_within(layout, step, longest_track) }
-  })
-
+  claim succeeds == has_no_loop(layout)
   claim if succeeds { identical(result.layout, layout) }
 
   if all_steps(layout).first_where(step => not drains(layout, step, longest_track)) is some(stuck) {

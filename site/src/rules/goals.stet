@@ -9,7 +9,7 @@ pub data Standing { line: Line, total: Int, goal: Int, gap: Int, rollover: Int }
 pub fn Standing.is_met(self) -> Bool { @total == @goal }
 
 // The ledger's sum goes from the line's total to its goal, and no smaller gap would get there.
-pub spec fn is_true(sum: Standing, grid: Grid, lit: Lights, picture: Lights) -> Bool {
+pub spec fn has_least_gap(sum: Standing, grid: Grid, lit: Lights, picture: Lights) -> Bool {
   full_turn = worth(sum.line.length(grid))
   sum.total == total(grid, lit, sum.line)
     and sum.goal == total(grid, picture, sum.line)
@@ -21,7 +21,7 @@ pub spec fn is_true(sum: Standing, grid: Grid, lit: Lights, picture: Lights) -> 
 }
 
 fn standing_of(grid: Grid, lit: Lights, picture: Lights, line: Line) -> Standing {
-  claim result.line == line and is_true(result, grid, lit, picture)
+  claim result.line == line and has_least_gap(result, grid, lit, picture)
 
   (now, goal) = (total(grid, lit, line), total(grid, picture, line))
   rollover = if goal < now { worth(line.length(grid)) } else { 0 }
@@ -31,7 +31,7 @@ fn standing_of(grid: Grid, lit: Lights, picture: Lights, line: Line) -> Standing
 // One margin's lines, from the top or from the left.
 pub fn standings(grid: Grid, lit: Lights, picture: Lights, side: Direction) -> List<Standing> {
   claim result.map(it => it.line) == lines(grid, side)
-  claim every standing in result { is_true(standing, grid, lit, picture) }
+  claim every standing in result { has_least_gap(standing, grid, lit, picture) }
 
   lines(grid, side).map(line => standing_of(grid, lit, picture, line))
 }

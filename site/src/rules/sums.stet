@@ -30,7 +30,7 @@ pub fn sums_of(board: Board, lit: Lights, drop: Step) -> List<Sum> {
   claim every sum in result { sum.before + sum.added == sum.after + sum.carried }
   claim every sum in result { (sum.ending == :landed) == (sum.carried == 0) }
 
-  // The sums divide the whole carry among them, in order, and each is right about its own part.
+  // The sums divide the whole carry among them, in order, and each matches its own part.
   spec made = add_one(board, lit, drop)
   claim result.size > 0 and result[0].from == 0 and result[result.size - 1].to == made.cleared.size
   claim every i in 1..result.size {
@@ -39,7 +39,7 @@ pub fn sums_of(board: Board, lit: Lights, drop: Step) -> List<Sum> {
 
   claim (result.last()?.ending == :landed) == (made.landing is not none)
   claim (result.last()?.ending == :drain) == (made.landing is none)
-  claim every sum in result { is_right(board.layout, lit, drop, made, sum) }
+  claim every sum in result { matches_carry(board.layout, lit, drop, made, sum) }
 
   grid = board.layout.grid
   carry = add_one(board, lit, drop)
@@ -56,8 +56,8 @@ pub fn sums_of(board: Board, lit: Lights, drop: Step) -> List<Sum> {
       is_carrying(run, grid, now, landing.cell)
     }
 
-    // The finished sums are right, and the run that's still open starts where they end.
-    invariant every sum in sums { is_right(board.layout, lit, drop, carry, sum) }
+    // The finished sums match the carry, and the run that's still open starts where they end.
+    invariant every sum in sums { matches_carry(board.layout, lit, drop, carry, sum) }
     invariant every sum in sums { sum.ending != :landed }
     invariant every i in 0..sums.size {
       sums[i].from == if i == 0 { 0 } else { sums[i - 1].to }
@@ -115,8 +115,9 @@ spec fn has_run(layout: Layout, lit: Lights, drop: Step, carry: Carry, run: Run,
     and (every i in run.from..to { line.has(carry.cleared[i].cell) })
 }
 
-// The sum also ends at its line's real total, and what it says that the carry left by is there.
-spec fn is_right(layout: Layout, lit: Lights, drop: Step, carry: Carry, sum: Sum) -> Bool {
+// The sum starts as `has_run` says and ends at its line's real total, and what it says that the
+// carry left by is there.
+spec fn matches_carry(layout: Layout, lit: Lights, drop: Step, carry: Carry, sum: Sum) -> Bool {
   run = Run { line: sum.line, before: sum.before, added: sum.added, from: sum.from }
   if not (sum.from <= sum.to <= carry.cleared.size
       and has_run(layout, lit, drop, carry, run, sum.to)) {

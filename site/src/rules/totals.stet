@@ -91,7 +91,8 @@ pub spec fn has_straight_run(layout: Layout, drop: Step) -> Bool {
   not has_bend and not (layout.has_pipe_at(end) and drop.heading.is_horizontal())
 }
 
-// On a straight run, whatever is lit, the line counts as an odometer does and nothing else changes.
+// The rule that a straight carry is binary addition. Whatever is lit, the line counts as an
+// odometer does, and nothing else changes.
 pub proof fn a_straight_run_adds(board: Board, lit: Lights, drop: Step) {
   require board.layout.grid.has(drop.cell) and has_straight_run(board.layout, drop)
   require add_one(board, lit, drop) returns _  // It does, unless memory runs out.
@@ -112,7 +113,7 @@ pub proof fn a_straight_run_adds(board: Board, lit: Lights, drop: Step) {
     stays_ahead(board, carry.cleared, i)
   }
 
-  a_straight_carry_is_addition(board, lit, drop)
+  a_carry_in_one_line_adds(board, lit, drop)
 }
 
 // The step is in the drop's line, with its heading, and isn't behind it.
@@ -140,9 +141,9 @@ proof fn stays_ahead(board: Board, steps: [Step], at: Int) {
   }
 }
 
-// If a carry runs straight, its line's total goes up by what the drop is worth. A carry that goes
-// down the drain takes with it the bit that the line has no place for.
-pub proof fn a_straight_carry_is_addition(board: Board, lit: Lights, drop: Step) {
+// A step toward `a_straight_run_adds`, for a carry that's already known to have kept to its line.
+// One that goes down the drain takes with it the bit that the line has no place for.
+proof fn a_carry_in_one_line_adds(board: Board, lit: Lights, drop: Step) {
   require board.layout.grid.has(drop.cell)
 
   spec grid = board.layout.grid
