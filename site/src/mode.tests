@@ -1,5 +1,5 @@
 import test_tabs { css, open_tab }
-import ./helpers { follow_hints, make_drops, margin, mode_of, open_muted, text_of }
+import ./helpers { follow_hints, is_chosen, make_drops, margin, mode_of, open_muted, text_of }
 
 with test_tabs
 
@@ -60,6 +60,26 @@ test "any other mode is a damaged link" {
 test "the workshop has no mode" {
   tab = open_tab("/?workshop&by={each("numbers", "num")}")
   expect text_of(tab, "h1") == "Workshop" and mode_of(tab) == ""
+}
+
+test "an address that names the workshop and a puzzle opens the puzzle, unless its mode is damaged" {
+  (screen, title) = each(
+    ("puzzle=gem", "Gem"),
+    ("lucky=gentle&number=7", "Hourglass"),
+    ("shared=00..1-01l", "Untitled"),
+    ("gallery", "Workshop"),
+  )
+  tab = open_tab("/?workshop&{screen}")
+  expect text_of(tab, "h1") == title
+  tab.visit("/?workshop&{screen}&by=num")
+  expect text_of(tab, "h1") == "Workshop"
+}
+
+test "the workshop starts over when its address loses a mode, as any screen does" {
+  (ending, goes_on) = each(("", true), ("&by=numbers", false), ("&by=num", false))
+  tab = open_muted("/?workshop{ending}")
+  for label in ["Carry up", "Run motor", "Workshop"] { tab.click(label) }
+  expect is_chosen(tab, "Carry up") == goes_on and tab.is_visible("Stop motor") == goes_on
 }
 
 test "a lucky dip is the same in Numbers, and its copied link and the next one keep the mode" {
