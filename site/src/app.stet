@@ -16,17 +16,25 @@ const config = site.Config { base: "./" }
 
 with Speaker = WebAudio {}
 
+// Every screen starts over when the mode in the address changes.
 view Page() {
-  if mode_in_address() is some(mode) {
-    <Screen key={mode} mode={mode}/>
-  } else if router.query("workshop") is not none {
-    <Workshop/>
+  if opens_workshop() {
+    <Workshop key={mode_in_address()}/>
+  } else if mode_in_address() is some(mode) {
+    <ScreenInMode key={mode} mode={mode}/>
   } else {
     <NoPuzzle mode={:picture} reason={damaged_link}/>
   }
 }
 
-view Screen(mode: Mode) {
+// The workshop has no mode, so it opens even if the address has a damaged one. It gives way only to
+// a link to a puzzle whose mode can be read.
+fn opens_workshop() -> Bool {
+  names_puzzle = ["puzzle", "lucky", "shared"].any(name => router.query(name) is not none)
+  router.query("workshop") is not none and not (names_puzzle and mode_in_address() is not none)
+}
+
+view ScreenInMode(mode: Mode) {
   if router.query("puzzle") is some(name) {
     if levels.all.find_where(level => level.picture.name == name) is some(index) {
       <LevelScreen key={index} mode={mode} index={index}/>
@@ -41,8 +49,6 @@ view Screen(mode: Mode) {
     }
   } else if router.query("shared") is some(code) {
     <SharedPuzzle key={code} mode={mode} title={router.query("title") else ""} code={code}/>
-  } else if router.query("workshop") is not none {
-    <Workshop/>
   } else if router.query("gallery") is not none {
     <Gallery mode={mode}/>
   } else {

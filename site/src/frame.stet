@@ -1,7 +1,7 @@
 import icons { Icon }
 import widgets/shortcuts { Command }
 import widgets/tooltips
-import ./commands { Action, puzzle_commands }
+import ./commands { Action }
 import ./help { Help }
 import ./mode { Mode }
 import ./sound
@@ -14,15 +14,9 @@ fn hear_name(event: PointerEvent) {
   if not (event.ctrl or event.meta or event.shift or event.alt) { @name_presses += 1 }
 }
 
-// Each screen draws its own frame, since only the outermost element hears every key. The help lists
-// `keys`, or else a puzzle's.
-pub view Frame(
-  title: Str,
-  mode: Mode = :picture,
-  keys: List<Command<Action>>? = none,
-  children: view(),
-  ...div,
-) {
+// Each screen draws its own frame, since only the outermost element hears every key. The header's
+// links lead to `mode`, and the help explains that mode and lists `keys`.
+pub view Frame(title: Str, mode: Mode, keys: List<Command<Action>>, children: view(), ...div) {
   var shows_help = false
 
   <div class="page dark" ...>
@@ -60,7 +54,7 @@ pub view Frame(
     </header>
     children()
     if @shows_help {
-      <Help mode={mode} keys={keys else puzzle_commands(mode)} on.close={@shows_help = false}/>
+      <Help mode={mode} keys={keys} on.close={@shows_help = false}/>
     }
     <tooltips.Tooltips/>
   </div>

@@ -1,4 +1,5 @@
 // Every level, as its scrambled start until it has been drawn.
+import ./commands { puzzle_commands }
 import ./frame { Frame }
 import ./mode { Mode, ModeSwitch }
 import ./progress
@@ -13,7 +14,7 @@ pub view Gallery(mode: Mode) {
   drawn = levels.all.count(level => progress.best_for(mode, level) is not none)
   earned = levels.all.sum(level => stars_of(mode, level))
 
-  <Frame title="Puzzles" mode={mode}>
+  <Frame title="Puzzles" mode={mode} keys={puzzle_commands(mode)}>
     <main class="gallery">
       <header>
         <h1>"Puzzles"</h1>

@@ -10,12 +10,13 @@ import ./frame { Frame }
 import ./hint { Hint }
 import ./ledger { Ledger }
 import ./machine/aim { aiming }
+import ./machine/clues { Clues }
 import ./machine/trails { Beacon }
 import ./mode { Mode }
 import ./pencil { Mark, pencil }
 import ./playfield { DropTape, Playfield, UndoAndRedo, glass_notice }
 import ./rules/game { Game }
-import ./rules/grid { Cell, Direction, Lights }
+import ./rules/grid { Cell, Direction }
 import ./rules/layout { Step }
 import ./rules/puzzle { Puzzle }
 import ./session { session }
@@ -39,10 +40,10 @@ pub view Play(
   var listener = shortcuts.Listener()
 
   // Numbers keeps the picture back until it's drawn.
-  live shown_picture: Lights? = if mode == :picture or @play.is_finished {
-    puzzle.target
-  } else {
-    none
+  live clues: Clues = match mode {
+    :picture => :outlines(puzzle.target)
+    :numbers if @play.is_finished => :outlines_and_goals(puzzle.target)
+    :numbers => :goals(puzzle.target)
   }
 
   live shown_marks = if @play.is_finished { Set<Cell>() } else { @notes.marks }
@@ -77,12 +78,13 @@ pub view Play(
   <Frame
     title={puzzle.title}
     mode={mode}
+    keys={puzzle_commands(mode)}
     on.keydown={if @listener.press(event, puzzle_commands(mode)) is some(id) { run(id) }}
   >
     <main class="bench" class.solved={@play.is_finished}>
       <Brief
         game={game}
-        picture={@shown_picture}
+        picture={@clues.shown_picture()}
         mode={mode}
         address={address}
         caption={caption}
@@ -95,8 +97,7 @@ pub view Play(
           layout={puzzle.board.layout}
           lit={game.lit}
           ripple={@play.carry}
-          target={@shown_picture}
-          goals_from={if mode == :numbers { puzzle.target } else { none }}
+          clues={@clues}
           marks={@shown_marks}
           aim={@aim}
           can_hold={not @notes.is_on}
@@ -118,7 +119,7 @@ pub view Play(
         <Notice play={@play} mode={mode}/>
       </section>
       <section class="papers">
-        if @shown_picture is none {
+        if @clues.shown_picture() is none {
           <Ledger puzzle={puzzle} lit={@play.lit} heading={@aim.heading}/>
         }
         <DropTape grid={puzzle.grid()} aim={@aim} last_sums={() => @play.game.last_sums()}/>

@@ -1,6 +1,7 @@
 // The parts that a puzzle's screen and the workshop share.
 import icons { Icon }
 import ./machine/aim { aiming }
+import ./machine/clues { Clues }
 import ./machine/keypad { Keypad }
 import ./machine/machine { Machine }
 import ./machine/trails { Preview, Sparks }
@@ -20,21 +21,14 @@ pub view Playfield(
   layout: Layout,
   lit: Lights,
   ripple: read Carry?,
-  target: read Lights? = none,
-  goals_from: read Lights? = none,
+  clues: Clues,
   marks: Set<Cell> = Set(),
   aim: aiming,
   can_hold: Bool,
   on.press: Step,
   children: view(),
 ) {
-  <Machine
-    layout={layout}
-    lit={ripple?.after else lit}
-    target={target}
-    goals_from={goals_from}
-    heading={aim.heading}
-  >
+  <Machine layout={layout} lit={ripple?.after else lit} clues={clues} heading={aim.heading}>
     children()
     if aim.drop is some(drop) and aim.carry is some(carry) {
       <Preview layout={layout} drop={drop} carry={carry}/>
@@ -43,7 +37,7 @@ pub view Playfield(
     <Keypad
       layout={layout}
       lit={lit}
-      target={target}
+      target={clues.shown_picture()}
       marks={marks}
       aim={aim}
       can_hold={can_hold}

@@ -3,22 +3,15 @@ import ../rules/goals { standings }
 import ../rules/grid { Direction, Lights }
 import ../rules/layout { Layout }
 import ../rules/totals { lines, total }
+import ./clues { Clues }
 import ./geometry { drains, goal_position, path_through, pipe_route, total_position, view_box }
 import ./goal { Goal }
 import ./wheel { DrumShading, Wheel }
 
-// The cells show the picture `target`, and the margins show the goals of the picture `goals_from`.
-pub view Machine(
-  layout: Layout,
-  lit: Lights,
-  target: read Lights?,
-  goals_from: read Lights? = none,
-  heading: Direction,
-  children: view(),
-) {
+pub view Machine(layout: Layout, lit: Lights, clues: Clues, heading: Direction, children: view()) {
   <svg
     class="machine"
-    viewBox={view_box(layout, goals_from is not none)}
+    viewBox={view_box(layout, clues.has_goals())}
     role="group"
     aria-label="Board"
   >
@@ -30,18 +23,12 @@ pub view Machine(
           layout={layout}
           cell={cell}
           is_lit={lit.has(cell)}
-          is_wanted={target.map(it => it.has(cell))}
+          is_wanted={clues.shown_picture().map(it => it.has(cell))}
         />
       }
     </g>
     for side in Direction.all {
-      <Margin
-        layout={layout}
-        lit={lit}
-        goals_from={goals_from}
-        side={side}
-        is_ahead={side == heading}
-      />
+      <Margin layout={layout} lit={lit} clues={clues} side={side} is_ahead={side == heading}/>
     }
     children()
   </svg>
@@ -61,14 +48,8 @@ view Plumbing(layout: Layout) {
   }
 }
 
-view Margin(
-  layout: Layout,
-  lit: Lights,
-  goals_from: read Lights?,
-  side: Direction,
-  is_ahead: Bool,
-) {
-  has_goals = goals_from is not none
+view Margin(layout: Layout, lit: Lights, clues: Clues, side: Direction, is_ahead: Bool) {
+  has_goals = clues.has_goals()
 
   <g
     class="margin margin-{side.name}"
@@ -81,7 +62,7 @@ view Margin(
       amount = total(layout.grid, lit, line)
       <text key={amount} x={at.x} y={at.y} aria-hidden={has_goals}>"{amount}"</text>
     }
-    if goals_from is some(picture) {
+    if clues is :goals(picture) | :outlines_and_goals(picture) {
       for standing in standings(layout.grid, lit, picture, side) key standing.line.index {
         <Goal standing={standing} at={goal_position(layout, standing.line)}/>
       }

@@ -37,7 +37,8 @@ pub view Workshop() {
 
   layout = @bench.design.board.layout
 
-  <Frame title="Workshop" keys={workshop_commands} on.keydown={hear_key(event)}>
+  // The workshop has no mode of its own. Its links and its help are Picture's.
+  <Frame title="Workshop" mode={:picture} keys={workshop_commands} on.keydown={hear_key(event)}>
     <main class="bench">
       <Toolbox bench={@bench}/>
       <section>
@@ -45,6 +46,7 @@ pub view Workshop() {
           layout={layout}
           lit={@bench.design.lit}
           ripple={@bench.carry}
+          clues={:no_picture}
           aim={@aim}
           can_hold={@bench.tool == :drop}
           on.press={@bench.ask(:press(value))}
