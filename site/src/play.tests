@@ -18,6 +18,19 @@ test "the first screen shows the board, its totals and the picture" {
   expect tab.count(css(".wheel.stray")) == 5 and tab.count(css(".drain")) == 26
 }
 
+test "README.md's first game goes as it says" {
+  tab = open_muted("/?puzzle=heart")
+  make_drops(tab, "23←")
+  expect margin(tab, "left") == "54 127 127 62 27 7"
+  make_drops(tab, "46←")
+  expect margin(tab, "left") == "54 127 127 62 28 7"
+  tab.hover(cell(5, 6))
+  expect text_of(tab, ".tape h2, .tape h3, .figure")
+    == "If you drop here | Row 6 ← | 0000111 7 | + 0000001 1 | = 0001000 8"
+  make_drops(tab, "56←")
+  expect text_of(tab, "#verdict") == "Drawn in 3 drops, right on par!"
+}
+
 test "a drop adds to the total that its carry runs toward" {
   tab = open_tab("/")
   tab.click(cell(5, 6))
